@@ -1,0 +1,16 @@
+// A Session runs the view with no terminal.
+
+// Returns the text on the screen after these keys are typed.
+fn screen_after(keys: Str) -> Text {
+  var app = App {}, session = ui.Session.new((40, 10))
+  session.send_keys(keys)
+  frame = session.render((edit provider) => with ui.View = edit provider { show(edit app) })
+  frame.text()
+}
+
+test "the screen shows the lines and the keys" {
+  expect screen_after("").contains("Salary and wages")
+  expect screen_after("").contains("quit")
+}
+
+test "End scrolls to the last line" { expect screen_after("\x1b[F").contains("Balance to pay") }
