@@ -1,0 +1,38 @@
+// Amounts, rates and rounding. Everything is exact until `Rounding.apply` rounds it.
+
+pub type Money = Decimal(2)
+
+// An amount that someone has typed or put in a case file. The limit leaves room to add up and
+// multiply any number of years' amounts without an overflow.
+pub const max_amount: Money = 99_999_999.99
+pub type Amount = Money where 0 <= it <= max_amount
+
+pub type Rate = Decimal(2)
+pub type Percent = Rate where 0 <= it <= 100
+
+// An amount times a percentage, before it's rounded.
+pub type Unrounded = Decimal(6)
+
+// A step is counted in millionths of a dollar, as an Unrounded is.
+pub table Rounding | step: Int | is_nearest: Bool | description: Str {
+  cents_down       | 10_000    | false            | "rounded down to the cent"
+  nearest_cent     | 10_000    | true             | "rounded to the nearest cent"
+  dollars_down     | 1_000_000 | false            | "rounded down to the dollar"
+  nearest_dollar   | 1_000_000 | true             | "rounded to the nearest dollar"
+}
+
+// A half goes up.
+pub fn Rounding.apply(self, exact: Unrounded) -> Money {
+  require exact >= 0
+
+  nudge = if @is_nearest { @step / 2 } else { 0 }
+  Money.units((exact.units + nudge) / @step * (@step / 10_000))
+}
+
+pub fn percent_of(amount: Money, percent: Percent) -> Unrounded {
+  Unrounded.units(amount.units * percent.units)
+}
+
+pub fn format(amount: Money) -> Text { amount.text().with_commas() }
+
+pub fn format_percent(percent: Percent) -> Text { "{percent.text().without_trailing_zeros()}%" }

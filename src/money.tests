@@ -1,0 +1,12 @@
+test "each way of rounding treats a half as it says" {
+  expect Rounding.cents_down.apply(12.349_999) == 12.34
+  expect Rounding.nearest_cent.apply(12.344_999) == 12.34
+  expect Rounding.nearest_cent.apply(12.345) == 12.35
+  expect Rounding.dollars_down.apply(12.999_999) == 12
+  expect Rounding.nearest_dollar.apply(12.499_999) == 12
+  expect Rounding.nearest_dollar.apply(12.5) == 13
+}
+
+expect percent_of(0.01, 33.33) == 0.003_333
+expect format(-1_234_567.8) == "-1,234,567.80"
+expect format_percent(10.5) == "10.5%" and format_percent(30) == "30%"
