@@ -64,7 +64,7 @@ pub table Line        | schedule: Schedule | kind: Kind  | title: Str {
   donations_allowed   | :donations         | :calculated | "Donations allowed"
   donation_credit     | :donations         | :calculated | "Donation credit"
 
-  credits             | :assessment        | :calculated | "Total credits"
+  credits             | :assessment        | :calculated | "Credits due"
   tax_paid            | :assessment        | :calculated | "Tax already paid"
   balance             | :assessment        | :calculated | "Balance to pay"
 }

@@ -1,0 +1,31 @@
+// Rules and sheets that several modules' tests share.
+import ./lines { Line }
+import ./money { Money }
+import ./rules { Abatement, Band, EarnerCredit, FamilyCredit, Rules }
+import ./sheet { Sheet }
+
+pub const usual_rules = Rules {
+  bands: [Band { above: 0, percent: 10 }, Band { above: 20_000, percent: 30 }],
+  income_rounding: :dollars_down,
+  tax_rounding: :nearest_cent,
+  credit_rounding: :cents_down,
+  interest_allowed_percent: 50,
+  ring_fences_rental_losses: true,
+  donation_percent: 33.33,
+  family_credit: FamilyCredit {
+    first_child: 6_000,
+    each_other_child: 5_000,
+    abatement: Abatement { above: 40_000, percent: 25 },
+  },
+  earner_credit: EarnerCredit {
+    amount: 520,
+    min_income: 24_000,
+    abatement: Abatement { above: 44_000, percent: 13 },
+  },
+}
+
+pub fn sheet_of(figures: [(Line, Money)]) -> Sheet {
+  var filled = sheet.blank()
+  for (line, figure) in figures { filled.set(line, figure) }
+  filled
+}
