@@ -1,6 +1,7 @@
 // Rules and sheets that several modules' tests share.
 import ./lines { Line }
 import ./money { Money }
+import ./returns { Returns, Year }
 import ./rules { Abatement, Band, EarnerCredit, FamilyCredit, Rules }
 import ./sheet { Sheet }
 
@@ -28,4 +29,14 @@ pub fn sheet_of(figures: [(Line, Money)]) -> Sheet {
   var filled = sheet.blank()
   for (line, figure) in figures { filled.set(line, figure) }
   filled
+}
+
+// Returns consecutive years from 2021 that have these entries, all under the usual rules.
+pub fn returns_of(entries: [List<(Line, Money)>]) -> Returns {
+  var years = List<Year>()
+  for index, figures in entries {
+    years.push(Year { number: 2021 + index, rules: usual_rules, sheet: sheet_of(figures) })
+  }
+
+  Returns.new(0, 0, years)
 }
