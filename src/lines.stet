@@ -1,5 +1,8 @@
 // The lines of a year's worksheets. They're listed in the order in which they're worked out, which
 // is also their order on the form and in the statement.
+import ./money { Money, max_amount }
+
+const max_count = 99
 
 pub table Schedule | title: Str {
   main_return      | "Main return"
@@ -70,6 +73,21 @@ pub table Line        | schedule: Schedule | kind: Kind  | title: Str {
 }
 
 pub fn Line.is_entry(self) -> Bool { @kind is not :calculated }
+
+// Returns whether this figure may be entered on the line.
+pub fn Line.accepts(self, figure: Money) -> Bool {
+  match @kind {
+    :amount => 0 <= figure <= max_amount
+    :count => 0 <= figure <= Money(max_count) and figure.units % 100 == 0
+    :calculated => false
+  }
+}
+
+// Says what an entry accepts.
+pub fn Line.range_text(self) -> Text {
+  if @kind is :count { return "a whole number from 0 to {max_count}" }
+  "from 0 to {money.format(max_amount)}"
+}
 
 test "each schedule's lines are together, and no two have the same title" {
   expect Line.all.map(line => Int(line.schedule)).is_sorted()

@@ -37,7 +37,7 @@ pub fn Returns.get(self, place: Place) -> Money {
 
 // Changes an entry, and works out its year and the later ones again.
 pub fn Returns.enter(edit self, place: Place, amount: Amount) {
-  require place.year < @years.size and place.line.is_entry()
+  require place.year < @years.size and place.line.accepts(amount)
 
   @years[place.year].sheet.set(place.line, amount)
   work_out_from(place.year, edit @years, @opening)

@@ -1,4 +1,5 @@
 // The rates, thresholds and rounding of one tax year.
+import json { Json }
 import ./money { Amount, Money, Percent, Rounding, Unrounded, percent_of }
 
 pub data Rules {
@@ -19,6 +20,8 @@ pub data Rules {
   family_credit: FamilyCredit? = none,
   earner_credit: EarnerCredit? = none,
 }
+
+pub Rules is Json
 
 // A band taxes the income between its own threshold and the next band's.
 pub data Band { above: Amount, percent: Percent }
