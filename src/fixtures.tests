@@ -1,7 +1,9 @@
 // Rules and sheets that several modules' tests share.
+import ./amendment { Amendment }
+import ./case_file
 import ./lines { Line }
 import ./money { Money }
-import ./returns { Returns, Year }
+import ./returns { Place, Returns, Year }
 import ./rules { Abatement, Band, EarnerCredit, FamilyCredit, Rules }
 import ./sheet { Sheet }
 
@@ -42,4 +44,25 @@ pub fn returns_of(entries: [List<(Line, Money)>]) -> Returns {
   }
 
   Returns.new(0, 0, years)
+}
+
+pub fn sample() -> Amendment { Amendment.new(case_file.parse(sample_json).filed) }
+
+// Names a line of the sample, or of `returns_of`, by its year's number.
+pub fn at(number: Int, line: Line) -> Place { Place { year: number - 2021, line } }
+
+// A correction to the sample, for tests to generate.
+pub data Slip { number: SampleYear, line: Line, cents: Cents }
+pub type SampleYear = Int where 2021 <= it <= 2025
+pub type Cents = Int where 0 <= it <= 9_000_000
+
+// A slip on a calculated line is left out, since no such line can be corrected.
+pub fn sample_after(slips: [Slip]) -> Amendment {
+  var amended = sample()
+  for slip in slips {
+    amount = if slip.line.kind is :count { Money(slip.cents % 5) } else { Money.units(slip.cents) }
+    if slip.line.is_entry() { amended.correct(at(slip.number, slip.line), amount) }
+  }
+
+  amended
 }

@@ -4,17 +4,17 @@ import ./money { Money, max_amount }
 
 const max_count = 99
 
-pub table Schedule | title: Str {
-  main_return      | "Main return"
-  business         | "Business schedule"
-  rental           | "Rental schedule"
-  income           | "Income"
-  losses           | "Loss schedule"
-  tax              | "Tax"
-  family           | "Family credit schedule"
-  earner           | "Earner credit schedule"
-  donations        | "Donation credit schedule"
-  assessment       | "Assessment"
+pub table Schedule | is_optional: Bool | title: Str {
+  main_return      | false             | "Main return"
+  business         | true              | "Business schedule"
+  rental           | true              | "Rental schedule"
+  income           | false             | "Income"
+  losses           | true              | "Loss schedule"
+  tax              | false             | "Tax"
+  family           | true              | "Family credit schedule"
+  earner           | true              | "Earner credit schedule"
+  donations        | true              | "Donation credit schedule"
+  assessment       | false             | "Assessment"
 }
 
 // The officer enters amounts and counts, and the rest are calculated.

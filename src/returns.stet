@@ -1,6 +1,6 @@
 // A run of consecutive years, each worked out from its own entries and the year before it.
 import ./formulas { work_out }
-import ./lines { Line }
+import ./lines { Line, Schedule }
 import ./money { Amount, Money }
 import ./rules { Rules }
 import ./sheet { Sheet }
@@ -33,6 +33,14 @@ pub fn Returns.get(self, place: Place) -> Money {
   require place.year < @years.size
 
   @years[place.year].sheet.get(place.line)
+}
+
+// An optional schedule is needed once any of its figures isn't 0.
+pub fn Returns.needs(self, year: Size, schedule: Schedule) -> Bool {
+  require year < @years.size
+
+  not schedule.is_optional
+    or Line.all.any(line => line.schedule == schedule and @get(Place { year, line }) != 0)
 }
 
 // Changes an entry, and works out its year and the later ones again.

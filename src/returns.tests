@@ -1,4 +1,4 @@
-import ./fixtures { returns_of, usual_rules }
+import ./fixtures { Cents, returns_of, usual_rules }
 import ./money { Rounding }
 import ./rules { Abatement, Band, EarnerCredit, FamilyCredit }
 
@@ -18,7 +18,6 @@ test "a loss is used once, over as many years as it takes" {
 // The rest of this file compares the worksheets with a plain model, which works in whole cents and
 // calls none of the program's arithmetic.
 
-type Cents = Int where 0 <= it <= 9_000_000
 type Hundredths = Int where 0 <= it <= 10_000
 
 data DrawnYear {

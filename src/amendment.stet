@@ -1,0 +1,72 @@
+// The filed returns, beside a revised copy that takes the officer's corrections.
+import ./lines { Line, Schedule }
+import ./money { Amount, Money }
+import ./returns { Place, Returns }
+
+// `notes` has the officer's reason for each correction that she gave one for.
+pub type Amendment {
+  pub readonly filed: Returns,
+  pub readonly revised: Returns,
+  notes: Map<Place, Text> = Map(),
+}
+
+pub fn Amendment.new(take filed: Returns) -> Amendment { Amendment { filed, revised: filed } }
+
+pub fn Amendment.year_count(self) -> Size { @filed.years.size }
+
+pub fn Amendment.year_number(self, year: Size) -> Int { @filed.years[year].number }
+
+// An entry that's back at its filed figure is no longer a correction, so it has no note.
+pub fn Amendment.correct(edit self, place: Place, amount: Amount, note: Str = "") {
+  require place.year < @year_count() and place.line.accepts(amount)
+
+  @revised.enter(place, amount)
+  if note.is_empty() or amount == @filed.get(place) {
+    _ = @notes.swap_remove(place)
+  } else {
+    @notes[place] = note
+  }
+}
+
+pub fn Amendment.restore(edit self, place: Place) { @correct(place, @filed.get(place)) }
+
+pub fn Amendment.restore_all(edit self) {
+  @revised = @filed
+  @notes.clear()
+}
+
+pub fn Amendment.note(self, place: Place) -> Str { @notes.get(place) else "" }
+
+pub fn Amendment.difference(self, place: Place) -> Money { @revised.get(place) - @filed.get(place) }
+
+pub fn Amendment.has_changed(self, place: Place) -> Bool {
+  @revised.get(place) != @filed.get(place)
+}
+
+// Returns every line that has changed, in the order in which they're worked out.
+pub fn Amendment.changes(self) -> List<Place> {
+  var changed = List<Place>()
+  for year in 0..@year_count() {
+    for line in Line.all {
+      if @has_changed(Place { year, line }) { changed.push(Place { year, line }) }
+    }
+  }
+
+  changed
+}
+
+// Returns how much more there is to pay, over all the years.
+pub fn Amendment.total_difference(self) -> Money {
+  var total: Money = 0
+  for year in 0..@year_count() { total += @difference(Place { year, line: :balance }) }
+  total
+}
+
+// A schedule that was filed stays on the form even if it's emptied, to show its differences.
+pub fn Amendment.needs(self, year: Size, schedule: Schedule) -> Bool {
+  @filed.needs(year, schedule) or @revised.needs(year, schedule)
+}
+
+pub fn Amendment.is_newly_needed(self, year: Size, schedule: Schedule) -> Bool {
+  @revised.needs(year, schedule) and not @filed.needs(year, schedule)
+}

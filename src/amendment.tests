@@ -1,0 +1,49 @@
+import ./fixtures { Slip, at, sample, sample_after }
+
+test "income that was left off one year is taxed two years later, when the loss runs out" {
+  var amended = sample()
+  amended.correct(at(2021, :interest), 1_000)
+  expect amended.difference(at(2021, :balance)) == 0 and amended.difference(at(2022, :balance)) == 0
+  expect amended.difference(at(2023, :loss_used)) == -1_000
+  expect amended.total_difference() == 175
+  expect amended.changes().last() == at(2023, :balance)
+}
+
+test "a schedule opens when it's needed, in later years too" {
+  var amended = sample()
+  expect not amended.needs(2, :rental) and not amended.needs(3, :rental)
+  amended.correct(at(2023, :rents), 5_000)
+  expect amended.is_newly_needed(2, :rental) and not amended.needs(3, :rental)
+  amended.correct(at(2023, :rental_expenses), 6_000)
+  expect amended.is_newly_needed(3, :rental) and not amended.needs(1, :rental)
+
+  // The expenses still count, so their schedule mustn't close.
+  amended.restore(at(2023, :rents))
+  expect amended.needs(2, :rental)
+}
+
+test "a filed schedule stays open after it's emptied" {
+  var amended = sample()
+  amended.correct(at(2023, :donations), 0)
+  expect amended.needs(2, :donations) and not amended.is_newly_needed(2, :donations)
+}
+
+test "a note lasts as long as its correction" {
+  var amended = sample()
+  amended.correct(at(2022, :interest), 900, "Term deposit")
+  expect amended.note(at(2022, :interest)) == "Term deposit"
+  amended.correct(at(2022, :interest), 84.20, "Term deposit")
+  expect amended.note(at(2022, :interest)) == ""
+}
+
+test "restoring the entries, one by one or all at once, leaves no difference" (slips: List<Slip>) {
+  var one_by_one = sample_after(slips), all_at_once = sample_after(slips)
+  expect one_by_one.filed == sample().filed
+  for slip in slips {
+    if slip.line.is_entry() { one_by_one.restore(at(slip.number, slip.line)) }
+  }
+
+  all_at_once.restore_all()
+  expect one_by_one == sample() and all_at_once == sample()
+  expect one_by_one.changes().is_empty() and one_by_one.total_difference() == 0
+}
