@@ -43,6 +43,15 @@ pub fn Amendment.has_changed(self, place: Place) -> Bool {
   @revised.get(place) != @filed.get(place)
 }
 
+// Returns the filed figure, the revised one and the change, which is blank if there's none.
+pub fn Amendment.figure_texts(self, place: Place) -> List<Text> {
+  line = place.line
+  change = @difference(place)
+  sign = if change > 0 { "+" } else { "" }
+  change_text = if change == 0 { "" } else { sign + line.format(change) }
+  [line.format(@filed.get(place)), line.format(@revised.get(place)), change_text]
+}
+
 // Returns every line that has changed, in the order in which they're worked out.
 pub fn Amendment.changes(self) -> List<Place> {
   var changed = List<Place>()

@@ -83,6 +83,10 @@ pub fn Line.accepts(self, figure: Money) -> Bool {
   }
 }
 
+pub fn Line.format(self, figure: Money) -> Text {
+  if @kind is :count { figure.text().without_trailing_zeros() } else { money.format(figure) }
+}
+
 // Says what an entry accepts.
 pub fn Line.range_text(self) -> Text {
   if @kind is :count { return "a whole number from 0 to {max_count}" }

@@ -1,16 +1,23 @@
-// amend
+// amend CASE
 //
-// Shows a screen on the terminal until the user quits.
+// Opens a taxpayer's filed returns in a form, where an officer corrects them.
 import cli
 import io
 import screen_io { ScreenIo }
+import system
 import terminal
 import extra/term_ui as ui
+import ./amendment { Amendment }
 import ./app { App }
+import ./case_file { Case, InvalidCase }
 import ./view
 
 // Amends a tax return, and the years after it.
-data Options is cli.Cli {}
+data Options {
+  case: cli.File,  // the filed returns, as JSON
+}
+
+Options is cli.Cli { case as "CASE" }
 
 // How long the program has to finish after a signal such as SIGTERM.
 const time_to_stop = 5s
@@ -18,9 +25,11 @@ const time_to_stop = 5s
 // Takes over the terminal, runs the view until it ends, and then puts the terminal back.
 fn run_on_screen(edit app: App) -> ui.Ending {
   (ending, received) = terminal.full_screen(time_to_stop, screen => with ScreenIo = screen.io() {
-    ui.run(edit app, (edit draft, edit provider) => with ui.View = edit provider {
-      view.show(edit draft)
-    })
+    ui.run(
+      edit app,
+      ui.Options { theme: view.theme },
+      (edit draft, edit provider) => with ui.View = edit provider { view.show(edit draft) },
+    )
   })
 
   // If a signal stopped the program, it exits by that signal once main has returned.
@@ -28,9 +37,17 @@ fn run_on_screen(edit app: App) -> ui.Ending {
   ending
 }
 
+fn load(path: Path) -> Case {
+  case_file.parse(io.read(path) catch e { fail InvalidCase { message: "{e}" } })
+}
+
 fn main() -> u8 {
-  _ = cli.read<Options>("amend") catch e { return cli.report(e) }
-  var app = App {}
+  options = cli.read<Options>("amend") catch e { return cli.report(e) }
+  loaded = load(options.case.path()) catch e {
+    return io.report(1, "amend: can't load the case: {system.unquoted_line(e.message)}")
+  }
+
+  var app = App { taxpayer: loaded.taxpayer, amendment: Amendment(loaded.filed) }
   ending = run_on_screen(edit app) catch e {
     return io.report(1, "amend: can't use the terminal: {e}")
   }

@@ -1,9 +1,17 @@
 // These tests run the real main on a fake terminal. Time is simulated, so waiting takes no time.
 import sockets { FakeSignals }
-import system { FakeEnv, FakeLog, FakeStdin, FakeStdout }
+import system { FakeDisk, FakeEnv, FakeLog, FakeStdin, FakeStdout }
 import unix { FakeTerminal }
+import ./fixtures { sample_json }
 
-with Env = FakeEnv.new(),
+fn disk_with_case() -> FakeDisk {
+  var disk = FakeDisk.new()
+  disk.files["case.json"] = copy sample_json
+  disk
+}
+
+with Env = FakeEnv { vars: Map(), arguments: ["case.json"] },
+  Fs, Disk = disk_with_case(),
   Log = FakeLog.new(),
   Signals = FakeSignals.new(),
   Stdin = FakeStdin { input: [], stays_open: true },
@@ -34,4 +42,12 @@ test "the terminal is put back after SIGTERM" {
 test "it says so if there's no terminal" {
   Terminal.attached = false
   expect main() == 1 and Log.lines.any(line => line.contains("can't use the terminal"))
+}
+
+test "it says why a case can't be loaded" {
+  run_as_written()
+  Fs.files["case.json"] = sample_json.replace("-966.00", "0")
+  expect main() == 1 and Log.lines.any(line => line.contains("in 2021, balance was filed as 0.00"))
+  Fs.files.clear()
+  expect main() == 1 and Log.lines.any(line => line.contains("no such file"))
 }

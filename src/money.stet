@@ -35,4 +35,14 @@ pub fn percent_of(amount: Money, percent: Percent) -> Unrounded {
 
 pub fn format(amount: Money) -> Text { amount.text().with_commas() }
 
+pub fn format_change(change: Money) -> Text {
+  if change > 0 { "+{format(change)}" } else { format(change) }
+}
+
+// Says what a change in the balance means for the taxpayer.
+pub fn format_outcome(change: Money) -> Text {
+  if change == 0 { return "No change to pay" }
+  "${format(change.abs())} {if change > 0 { "more" } else { "less" }} to pay"
+}
+
 pub fn format_percent(percent: Percent) -> Text { "{percent.text().without_trailing_zeros()}%" }

@@ -1,10 +1,32 @@
 // What the screen shows, and what each key does.
 import extra/term_ui as ui
+import extra/tui { Style }
 import ./app { App }
-import ./lines { Line }
+import ./form
+import ./money
+
+// The form marks the selected line itself, since the list would mark its heading too.
+pub const theme = ui.Theme { selection: Style {}, inactive_selection: Style {} }
 
 pub fn show(edit app: App) {
-  app.selected = ui.list("lines", Line.all.size, app.selected, row => ui.label(Line.all[row].title))
-  if ui.is_pressed(:char('q'), help: "quit") { ui.quit() }
-  ui.key_help()
+  title_bar(app)
+  form.year_strip(app)
+  form.line_table(edit app)
+  ui.label(" ←→ year  tab schedule  a all  q quit", style: Style { dim: true })
+  form_keys(edit app)
+}
+
+fn title_bar(app: App) {
+  ui.row(style: Style { reverse: true, bold: true }, () => {
+    ui.label(" Amendment for {app.taxpayer}", width: :fill)
+    ui.label(" {money.format_outcome(app.amendment.total_difference())} ")
+  })
+}
+
+fn form_keys(edit app: App) {
+  if ui.is_pressed(:left) { app.previous_year() }
+  if ui.is_pressed(:right) { app.next_year() }
+  if ui.is_pressed(:tab) { app.next_schedule() }
+  if ui.is_pressed(:char('a')) { app.shows_all_schedules = not app.shows_all_schedules }
+  if ui.is_pressed(:char('q')) { ui.quit() }
 }

@@ -1,0 +1,119 @@
+// Draws the strip of years, and the chosen year's lines with their filed and revised figures.
+import extra/term_ui as ui
+import extra/tui { Run, Style }
+import ./amendment { Amendment }
+import ./app { App }
+import ./lines { Line, Schedule }
+import ./money
+import ./returns { Place }
+
+const min_figure_width = 11
+
+pub fn year_strip(app: App) {
+  ui.with_size(height: :fixed(1), (columns, _) => {
+    (first, end) = years_that_fit(app, columns - 2)
+    var runs: List<Run> = [Run { text: if first > 0 { "‹" } else { " " } }]
+    for year in first..end {
+      is_changed = Line.all.any(line => app.amendment.has_changed(Place { year, line }))
+      style = Style { color: change_color(is_changed), reverse: year == app.year, bold: true }
+      runs.push(Run { text: year_tab(app.amendment, year), style })
+    }
+
+    if end < app.amendment.year_count() { runs.push(Run { text: "›" }) }
+    ui.styled_text(runs, wraps: false)
+  })
+}
+
+// A year's tab has the change in its balance, or a star if only other lines have changed.
+fn year_tab(amended: Amendment, year: Size) -> Text {
+  number = amended.year_number(year)
+  change = amended.difference(Place { year, line: :balance })
+  if change != 0 { return " {number} {money.format_change(change)} " }
+  if Line.all.any(line => amended.has_changed(Place { year, line })) { return " {number}* " }
+  " {number} "
+}
+
+// Returns the widest range of years around the chosen one whose tabs fit in this many columns.
+fn years_that_fit(app: App, columns: Int) -> (Size, Size) {
+  var first = app.year, end = app.year + 1
+  var room = columns - year_tab(app.amendment, app.year).size
+  loop {
+    has_later = end < app.amendment.year_count()
+    if first == 0 and not has_later { break }
+    goes_back = first > 0 and (app.year - first < end - app.year or not has_later)
+    room -= year_tab(app.amendment, if goes_back { first - 1 } else { end }).size
+    if room < 0 { break }
+    if goes_back { first -= 1 } else { end += 1 }
+  }
+
+  (first, end)
+}
+
+pub fn line_table(edit app: App) {
+  visible = app.visible_lines()
+  cursor = app.cursor()
+  selected = visible.find(cursor.line) else panic("the cursor is on a visible line")
+  width = figure_width(app)
+
+  // The last column leaves room for the list's scrollbar.
+  ui.row(style: Style { dim: true }, () => {
+    cells(
+      " Year to 31 March {app.amendment.year_number(app.year)}",
+      ["Filed", "Revised", "Change"],
+      width,
+    )
+    ui.label(" ")
+  })
+
+  chosen = ui.list("lines", visible.size, selected, row => {
+    line = visible[row]
+    if row == 0 or visible[row - 1].schedule != line.schedule { heading(app, line.schedule) }
+    line_row(app.amendment, Place { year: app.year, line }, row == selected, width)
+  })
+
+  if chosen != selected { app.line = visible[chosen] }
+}
+
+fn heading(app: App, schedule: Schedule) {
+  var runs: List<Run> = [
+    Run { text: " {schedule.title}", style: Style { color: :cyan, bold: true } },
+  ]
+  if app.amendment.is_newly_needed(app.year, schedule) {
+    runs.push(Run { text: "  NEW", style: Style { color: :green, bold: true } })
+  } else if not app.amendment.needs(app.year, schedule) {
+    runs.push(Run { text: "  not needed", style: Style { dim: true } })
+  }
+
+  ui.styled_text(runs, wraps: false)
+}
+
+fn line_row(amended: Amendment, place: Place, is_selected: Bool, width: Size) {
+  is_changed = amended.has_changed(place)
+  mark = if place.line.is_entry() { "▸" } else { " " }
+  ui.row(style: Style { color: change_color(is_changed), reverse: is_selected }, () => {
+    cells(" {mark} {place.line.title}", amended.figure_texts(place), width)
+  })
+}
+
+fn cells(title: Str, figures: [Text], width: Size) {
+  ui.label(title, width: :fill)
+  for figure in figures {
+    ui.label("{figure} ", align: :right, width: :fixed(width + 2))
+  }
+}
+
+// The columns grow to fit, since a figure that's cut short would be misread.
+fn figure_width(app: App) -> Size {
+  var width: Size = min_figure_width
+  for line in Line.all {
+    for text in app.amendment.figure_texts(Place { year: app.year, line }) {
+      width = max(width, text.size)
+    }
+  }
+
+  width
+}
+
+fn change_color(is_changed: Bool) -> tui.Color {
+  if is_changed { :yellow } else { :usual }
+}
