@@ -79,3 +79,7 @@ pub fn Amendment.needs(self, year: Size, schedule: Schedule) -> Bool {
 pub fn Amendment.is_newly_needed(self, year: Size, schedule: Schedule) -> Bool {
   @revised.needs(year, schedule) and not @filed.needs(year, schedule)
 }
+
+pub fn Amendment.has_opened(self, year: Size, schedule: Schedule, since: Amendment) -> Bool {
+  @needs(year, schedule) and not since.needs(year, schedule)
+}

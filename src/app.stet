@@ -1,7 +1,13 @@
 // The state of the form, and what the officer can do to it. It knows nothing about the screen.
 import ./amendment { Amendment }
-import ./lines { Line }
+import ./lines { Line, Schedule }
 import ./returns { Place }
+import ./typed
+
+// A correction that's still being typed.
+pub data Draft { place: Place, figure: Text, note: Text, problem: Text = "" }
+
+pub type Mode = browsing | correcting(Draft) | confirming_restore_all
 
 pub data App {
   taxpayer: Text,
@@ -11,6 +17,10 @@ pub data App {
   // The line that she last chose. It's kept as she moves through years that don't show it.
   line: Line = :salary,
   shows_all_schedules: Bool = false,
+  mode: Mode = :browsing,
+
+  // What her last action did.
+  notice: Text = "",
 }
 
 pub fn App.visible_lines(self) -> List<Line> {
@@ -38,4 +48,89 @@ pub fn App.next_schedule(edit self) {
   current = Int(@cursor().line.schedule)
   visible = @visible_lines()
   @line = visible.first_where(line => Int(line.schedule) > current) else visible[0]
+}
+
+// Moves to the next line that has changed, in any year, or from the last one to the first.
+pub fn App.next_change(edit self) {
+  cursor = @cursor()
+  changes = @amendment.changes()
+  next = changes.first_where(place => cursor.is_before(place)) else changes.first()
+  if next is some(place) { @go_to(place) } else { @notice = "Nothing has changed." }
+}
+
+fn App.go_to(edit self, place: Place) {
+  @year = place.year
+  @line = place.line
+}
+
+// Returns the entry under the cursor, or tells her that it isn't one.
+fn App.entry_at_cursor(edit self) -> Place? {
+  place = @cursor()
+  if place.line.is_entry() {
+    @go_to(place)
+    return place
+  }
+
+  @notice = "{place.line.title} is calculated. Correct a line that's marked ▸."
+  none
+}
+
+pub fn App.start_correction(edit self, first_keys: Str) {
+  place = @entry_at_cursor() else return
+  @mode = :correcting(Draft { place, figure: first_keys, note: @amendment.note(place) })
+}
+
+// A figure that's refused stays in its box, to be mended.
+pub fn App.apply(edit self, draft: Draft) {
+  place = draft.place
+  figure = typed.read_figure(draft.figure, place.line, @amendment.revised.get(place)) catch e {
+    @mode = :correcting(Draft { ..draft, problem: e.message })
+    return
+  }
+
+  before = @amendment
+  @amendment.correct(place, figure, draft.note.trim())
+  @mode = :browsing
+  @notice = "{place.line.title} is now {place.line.format(figure)}."
+  @lead_to_new_schedules(before)
+}
+
+pub fn App.restore(edit self) {
+  place = @entry_at_cursor() else return
+  before = @amendment
+  @amendment.restore(place)
+  @notice = "{place.line.title} is as it was filed."
+  @lead_to_new_schedules(before)
+}
+
+pub fn App.restore_all(edit self) {
+  @amendment.restore_all()
+  @notice = "Every entry is as it was filed."
+}
+
+// Names the schedules that have just opened, and moves to this year's first entry in them.
+fn App.lead_to_new_schedules(edit self, before: Amendment) {
+  var opened = List<Text>()
+  for schedule in Schedule.all {
+    var numbers = List<Int>()
+    for year in 0..@amendment.year_count() {
+      if @amendment.has_opened(year, schedule, before) {
+        numbers.push(@amendment.year_number(year))
+      }
+    }
+
+    if numbers.is_empty() { continue }
+    opened.push("{schedule.title} {numbers.map(number => "{number}").join(", ")}")
+  }
+
+  if opened.is_empty() { return }
+  @notice = "Opened: {opened.join("; ")}"
+
+  // If she has just typed in the schedule that opened, she's already there.
+  if @amendment.has_opened(@year, @line.schedule, before) { return }
+  entry = Line.all.first_where(line => {
+    line.is_entry() and @amendment.has_opened(@year, line.schedule, before)
+  })
+
+  if entry is some(line) { @line = line }
 }

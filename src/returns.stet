@@ -13,6 +13,10 @@ pub data Year { number: YearNumber, rules: Rules, sheet: Sheet }
 // One line of one year. `year` is a position in the run of years.
 pub data Place { year: Size, line: Line }
 
+pub fn Place.is_before(self, other: Place) -> Bool {
+  @year < other.year or (@year == other.year and Int(@line) < Int(other.line))
+}
+
 // `opening` stands for the year before the first, and holds the losses that were carried out of it.
 pub type Returns { pub readonly opening: Sheet, pub readonly years: List<Year> }
 

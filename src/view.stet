@@ -2,6 +2,7 @@
 import extra/term_ui as ui
 import extra/tui { Style }
 import ./app { App }
+import ./dialogs
 import ./form
 import ./money
 
@@ -12,8 +13,22 @@ pub fn show(edit app: App) {
   title_bar(app)
   form.year_strip(app)
   form.line_table(edit app)
-  ui.label(" ←→ year  tab schedule  a all  q quit", style: Style { dim: true })
-  form_keys(edit app)
+  ui.label(" {app.notice}", style: Style { color: :green, bold: true })
+  ui.label(" ←→ year  enter correct  r restore  n next change  a all  q quit", style: Style {
+    dim: true,
+  })
+
+  // A notice lasts until the next key.
+  ui.intercept_keys(_ => {
+    app.notice.clear()
+    false
+  })
+
+  match copy app.mode {
+    :browsing => form_keys(edit app)
+    :correcting(draft) => dialogs.correction(edit app, draft)
+    :confirming_restore_all => dialogs.confirm_restore_all(edit app)
+  }
 }
 
 fn title_bar(app: App) {
@@ -27,6 +42,14 @@ fn form_keys(edit app: App) {
   if ui.is_pressed(:left) { app.previous_year() }
   if ui.is_pressed(:right) { app.next_year() }
   if ui.is_pressed(:tab) { app.next_schedule() }
+  if ui.is_pressed(:char('n')) { app.next_change() }
+  if ui.is_pressed(:enter) { app.start_correction("") }
+  for key in "0123456789.+-$".chars {
+    if ui.is_pressed(:char(key)) { app.start_correction("{key}") }
+  }
+
+  if ui.is_pressed(:char('r')) { app.restore() }
+  if ui.is_pressed(:char('R')) { app.mode = :confirming_restore_all }
   if ui.is_pressed(:char('a')) { app.shows_all_schedules = not app.shows_all_schedules }
   if ui.is_pressed(:char('q')) { ui.quit() }
 }

@@ -5,6 +5,7 @@ import ./amendment { Amendment }
 const down = "\x1b[B"
 const right = "\x1b[C"
 const left = "\x1b[D"
+const escape = "\x1b"
 
 type Counter { app: App, session: ui.Session }
 
@@ -44,10 +45,8 @@ test "Tab skips the schedules that aren't needed, unless they're all shown" {
 }
 
 test "the strip marks each year that has changed" {
-  var amended = sample(), counter = Counter()
-  amended.correct(at(2021, :interest), 1_000)
-  counter = Counter(amended)
-  screen = counter.press("")
+  var counter = Counter()
+  screen = counter.press(down + "1000\r")
   expect screen.contains("2021* 2022* 2023 +175.00 2024 2025")
     and screen.contains("$175.00 more to pay")
   expect screen.contains("Interest received 0.00 1,000.00 +1,000.00")
@@ -61,4 +60,53 @@ test "the strip follows the chosen year through a long case" {
 test "the largest figures are shown in full" {
   var counter = Counter(Amendment(returns_of(List.filled(20, [(:purchases, 99_999_999.99)]))))
   expect counter.press(right.repeat(19) + "\t\t\t\t").contains("1,999,999,999.80 1,999,999,999.80")
+}
+
+test "a correction can add to a figure, and have a reason" {
+  var counter = Counter()
+  expect counter.press("+800\tSecond job\r").contains("9,200.00 10,000.00 +800.00")
+  expect counter.app.amendment.note(at(2021, :salary)) == "Second job"
+}
+
+test "a figure that's refused can be mended or canceled" {
+  var counter = Counter()
+  expect counter.press("12q\r").contains("Type an amount") and not counter.session.has_quit()
+  expect counter.press("\x7f\r").contains("Salary and wages is now 12.00.")
+  _ = counter.press("5" + escape)
+  expect counter.app.mode is :browsing
+    and counter.app.amendment.revised.get(at(2021, :salary)) == 12
+}
+
+test "a calculated line can't be typed over" {
+  var counter = Counter()
+  expect counter.press("\t\t" + each("5", "\r", "r")).contains("Net income is calculated")
+  expect counter.app.mode is :browsing and counter.app.amendment == sample()
+}
+
+test "rent opens the rental schedule and leads her to it, and a loss opens it in later years" {
+  var counter = Counter()
+  screen = counter.press(right + right + down.repeat(3) + "5000\r")
+  expect screen.contains("Opened: Rental schedule 2023") and screen.contains("Rental schedule NEW")
+  expect counter.app.cursor() == at(2023, :rental_expenses)
+  expect counter.press("6000\r").contains("Opened: Rental schedule 2024, 2025")
+}
+
+test "n visits every change in turn" {
+  var counter = Counter()
+  expect counter.press("n").contains("Nothing has changed.")
+  _ = counter.press(down + "1000\r")
+  changes = counter.app.amendment.changes()
+  for place in changes[1..] + changes[..1] {
+    _ = counter.press("n")
+    expect counter.app.cursor() == place
+  }
+}
+
+test "r restores one entry, and R asks before it restores them all" {
+  var counter = Counter()
+  expect counter.press("1\rr").contains("No change to pay") and counter.app.amendment == sample()
+  _ = counter.press("1\r" + right + "2\rRn")
+  expect counter.app.amendment != sample()
+  _ = counter.press("Ry")
+  expect counter.app.amendment == sample()
 }

@@ -1,0 +1,57 @@
+// The boxes that open over the form.
+import extra/term_ui as ui
+import extra/tui { Style }
+import ./app { App, Draft }
+
+pub fn correction(edit app: App, take draft: Draft) {
+  place = draft.place
+  title = "{place.line.title}, {app.amendment.year_number(place.year)}"
+  ui.dialog("correction", title, width: :fixed(66), () => {
+    figures = app.amendment.figure_texts(place)
+    ui.label("Filed {figures[0]}, now {figures[1]}")
+    ui.label("")
+    is_figure_entered =
+      field("Figure", edit draft.figure, "the right one, or +50 to add what was left off")
+    is_note_entered = field("Reason", edit draft.note, "optional, for the statement")
+    ui.label(draft.problem, style: Style { color: :red, bold: true })
+    ui.label("enter apply  tab next field  esc cancel", style: Style { dim: true })
+
+    app.mode = :correcting(draft)
+    if is_figure_entered or is_note_entered { app.apply(draft) }
+    if ui.is_pressed(:escape) { app.mode = :browsing }
+  })
+}
+
+// Returns true when Enter is pressed in it.
+fn field(title: Str, edit value: Text, placeholder: Str) -> Bool {
+  var is_entered = false
+  ui.row(gap: 2, () => {
+    ui.label(title, style: Style { bold: true })
+    is_entered = ui.text_input(title, edit value, placeholder: placeholder)
+  })
+
+  is_entered
+}
+
+pub fn confirm_restore_all(edit app: App) {
+  if confirm(
+    edit app,
+    "Restore every entry?",
+    "All the corrections and their reasons are dropped.",
+  ) {
+    app.restore_all()
+  }
+}
+
+fn confirm(edit app: App, question: Str, consequence: Str) -> Bool {
+  var is_confirmed = false
+  ui.dialog("confirm", question, width: :fixed(58), gap: 1, () => {
+    ui.text(consequence)
+    ui.label("y yes  n no", style: Style { dim: true })
+    is_confirmed = ui.is_pressed(:char('y'))
+    is_refused = ui.is_pressed(:char('n')) or ui.is_pressed(:escape)
+    if is_confirmed or is_refused { app.mode = :browsing }
+  })
+
+  is_confirmed
+}
