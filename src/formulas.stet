@@ -108,6 +108,20 @@ pub fn Formula.evaluate(self, now: Sheet, previous: Sheet) -> Money? {
   }
 }
 
+// Returns the lines of its own year that the formula reads.
+pub fn Formula.inputs(self) -> List<Line> {
+  match self {
+    :entered | :not_in_force | :brought_forward(_) => []
+    :total(plus, minus) => plus + minus
+    :shortfall(line) | :share(line, _, _) | :banded(line, _, _) | :per_child(line, _, _) => [line]
+    :capped(line, other) | :rounded_excess(line, other, _) | :abated(line, other, _, _) => [
+      line,
+      other,
+    ]
+    :granted(_, income, _, unless) => [income, unless]
+  }
+}
+
 // Fills in every calculated line, from the sheet's entries and the year before's figures.
 pub fn work_out(edit now: Sheet, year: Rules, previous: Sheet) {
   for line in Line.all {

@@ -1,0 +1,34 @@
+import ./fixtures { Slip, at, sample, sample_after }
+
+test "a chain runs from the correction, through the carried loss, to a later year's tax" {
+  var amended = sample()
+  amended.correct(at(2022, :interest), 1_000)
+  amended.correct(at(2023, :provisional_tax), 1)
+  expect chain(amended, at(2023, :income_tax)) == [
+    at(2022, :interest),
+    at(2022, :net_income),
+    at(2022, :loss_used),
+    at(2022, :loss_carried),
+    at(2023, :loss_brought),
+    at(2023, :loss_used),
+    at(2023, :taxable_income),
+    at(2023, :income_tax),
+  ]
+  expect causes(amended, at(2023, :balance)) == [at(2023, :income_tax), at(2023, :tax_paid)]
+}
+
+test "changes that cancel out explain nothing further" {
+  var amended = sample()
+  amended.correct(at(2021, :sales), 21_500)
+  amended.correct(at(2021, :purchases), 31_950.40)
+  expect amended.changes().size == 2 and causes(amended, at(2021, :business_profit)).is_empty()
+}
+
+test "every chain starts at a correction, and has only changed lines" (slips: List<Slip>) {
+  amended = sample_after(slips)
+  for place in amended.changes() {
+    steps = chain(amended, place)
+    expect steps[0].line.is_entry() and steps.last() == place
+    expect steps.all(step => amended.has_changed(step))
+  }
+}
