@@ -43,6 +43,18 @@ pub fn Amendment.has_changed(self, place: Place) -> Bool {
   @revised.get(place) != @filed.get(place)
 }
 
+pub fn Amendment.name(self, place: Place) -> Text {
+  "{place.line.title}, {@year_number(place.year)}"
+}
+
+// Says how a changed line has moved. Its year is named if it isn't the one that's being read.
+pub fn Amendment.describe_change(self, place: Place, year_in_view: Size) -> Text {
+  change = @difference(place)
+  year = if place.year == year_in_view { "" } else { " from {@year_number(place.year)}" }
+  direction = if change > 0 { "rose" } else { "fell" }
+  "{place.line.title}{year} {direction} by {place.line.format(change.abs())}"
+}
+
 // Returns the filed figure, the revised one and the change, which is blank if there's none.
 pub fn Amendment.figure_texts(self, place: Place) -> List<Text> {
   line = place.line

@@ -5,8 +5,7 @@ import ./app { App, Draft }
 
 pub fn correction(edit app: App, take draft: Draft) {
   place = draft.place
-  title = "{place.line.title}, {app.amendment.year_number(place.year)}"
-  ui.dialog("correction", title, width: :fixed(66), () => {
+  ui.dialog("correction", app.amendment.name(place), width: :fixed(66), () => {
     figures = app.amendment.figure_texts(place)
     ui.label("Filed {figures[0]}, now {figures[1]}")
     ui.label("")

@@ -57,9 +57,11 @@ pub fn tax_on(income: Money, bands: [Band], rounding: Rounding) -> Money {
   rounding.apply(tax)
 }
 
+pub fn Abatement.excess(self, income: Money) -> Money { max(income - @above, 0) }
+
 // Returns what's left of a credit. It's the reduction that's rounded, so that rounding can never
 // make a credit larger than the full one.
 pub fn Abatement.shrink(self, full: Money, income: Money, rounding: Rounding) -> Money {
-  reduction = rounding.apply(percent_of(max(income - @above, 0), @percent))
+  reduction = rounding.apply(percent_of(@excess(income), @percent))
   max(full - reduction, 0)
 }

@@ -5,6 +5,10 @@ import ./app { App }
 import ./dialogs
 import ./form
 import ./money
+import ./why_panel
+
+// On a screen this wide, the reasons go beside the form and not below it.
+const wide_screen = 130
 
 // The form marks the selected line itself, since the list would mark its heading too.
 pub const theme = ui.Theme { selection: Style {}, inactive_selection: Style {} }
@@ -12,7 +16,7 @@ pub const theme = ui.Theme { selection: Style {}, inactive_selection: Style {} }
 pub fn show(edit app: App) {
   title_bar(app)
   form.year_strip(app)
-  form.line_table(edit app)
+  form_and_reasons(edit app)
   ui.label(" {app.notice}", style: Style { color: :green, bold: true })
   ui.label(" ←→ year  enter correct  r restore  n next change  a all  q quit", style: Style {
     dim: true,
@@ -35,6 +39,20 @@ fn title_bar(app: App) {
   ui.row(style: Style { reverse: true, bold: true }, () => {
     ui.label(" Amendment for {app.taxpayer}", width: :fill)
     ui.label(" {money.format_outcome(app.amendment.total_difference())} ")
+  })
+}
+
+fn form_and_reasons(edit app: App) {
+  ui.with_size((columns, _) => {
+    if columns >= wide_screen {
+      ui.row(height: :fill, () => {
+        ui.column(width: :fixed(78), () => form.line_table(edit app))
+        why_panel.show(app.amendment, app.cursor(), :fill, :fill)
+      })
+    } else {
+      form.line_table(edit app)
+      why_panel.show(app.amendment, app.cursor(), :fill, :fixed(8))
+    }
   })
 }
 

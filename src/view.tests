@@ -110,3 +110,11 @@ test "r restores one entry, and R asks before it restores them all" {
   _ = counter.press("Ry")
   expect counter.app.amendment == sample()
 }
+
+test "the selected line is explained, beside the form or below it" {
+  var counter = Counter(size: each((80, 24), (150, 40)))
+  screen = counter.press(down + "1000\r" + right + right + "\t\t\t\t" + down)
+  expect screen.contains("Income tax, 2023") and screen.contains("17.5% × 23,472.00 → 5,577.60")
+  expect screen.contains("Because Taxable income rose by 1,000.00")
+  expect screen.contains("From Interest received, 2021")
+}
