@@ -1,0 +1,103 @@
+import ./fixtures { Slip, at, sample, sample_after }
+
+test "a statement has the balances, the corrections and a reason for each difference" {
+  var amended = sample()
+  amended.correct(at(2022, :donations), 30, "Receipt found")
+  amended.correct(at(2023, :donations), 500)
+  expect write("Mere", amended) == """
+    AMENDMENT STATEMENT
+    for Mere
+
+    Balance to pay      Filed    Revised  Change
+    2021              -966.00    -966.00    0.00
+    2022               -14.74     -14.74    0.00
+    2023             1,009.60     929.60  -80.00
+    2024              -292.36    -292.36    0.00
+    2025            -1,434.96  -1,434.96    0.00
+    All years       -1,698.46  -1,778.46  -80.00
+
+    $80.00 less to pay. A negative balance is a refund.
+
+    What was corrected
+    ==================
+    [1] Donations, 2022: 0.00 → 30.00 (+30.00)
+    [2] Donations, 2023: 260.00 → 500.00 (+240.00)
+
+    Year to 31 March 2022
+    =====================
+
+    [1] Donations: 0.00 → 30.00 (+30.00)
+        Because  It was corrected: Receipt found
+
+    Year to 31 March 2023
+    =====================
+
+    [2] Donations: 260.00 → 500.00 (+240.00)
+        Because  It was corrected
+
+    [3] Donations allowed: 260.00 → 500.00 (+240.00)
+        Because  [2] Donations rose by 240.00
+        Rule     The lesser of Donations and Taxable income, but at least 0
+        Filed    lesser of 260.00 and 36,472.00 → 260.00
+        Revised  lesser of 500.00 and 36,472.00 → 500.00
+
+    [4] Donation credit: 87.00 → 167.00 (+80.00)
+        Because  [3] Donations allowed rose by 240.00
+        Rule     33.33% of Donations allowed, rounded to the nearest dollar
+        Filed    33.33% × 260.00 → 87.00
+        Revised  33.33% × 500.00 → 167.00
+
+    [5] Credits due: 393.00 → 473.00 (+80.00)
+        Because  [4] Donation credit rose by 80.00
+        Rule     Family credit + Earner credit + Donation credit − Family credit
+                 received
+        Filed    0.00 + 306.00 + 87.00 − 0.00 → 393.00
+        Revised  0.00 + 306.00 + 167.00 − 0.00 → 473.00
+
+    [6] Balance to pay: 1,009.60 → 929.60 (-80.00)
+        Because  [5] Credits due rose by 80.00
+        Rule     Income tax − Credits due − Tax already paid
+        Filed    5,402.60 − 393.00 − 4,000.00 → 1,009.60
+        Revised  5,402.60 − 473.00 − 4,000.00 → 929.60
+
+    """
+}
+
+test "it names new schedules, and a loss that's left for later returns" {
+  var amended = sample()
+  amended.correct(at(2024, :rental_expenses), 700)
+  page = write("Mere", amended)
+  expect page.contains("Rental loss carried on, 2025: 0.00 → 700.00 (+700.00)")
+  expect page.count("Newly needed: Rental schedule") == 2
+  expect page.contains("Rental loss carried on from 2024 rose by 700.00")
+}
+
+test "with nothing corrected, it says so" {
+  expect write("Mere", sample()).ends_with("Every line is as it was filed.\n")
+}
+
+test "a name or a reason can't add a line of its own" {
+  var amended = sample()
+  amended.correct(at(2021, :salary), 1, "a\n[9] b\x1b")
+  page = write("Mere\n[9]", amended)
+  expect not page.contains("\n[9] b") and not page.contains("Mere\n") and not page.has('\x1b')
+}
+
+test "every difference is in the statement, with a reason" (slips: List<Slip>) {
+  amended = sample_after(slips)
+  page = write("Mere", amended)
+  var count = 0
+  for year in 0..5 {
+    for line in Line.all {
+      filed = amended.filed.years[year].sheet.get(line)
+      revised = amended.revised.years[year].sheet.get(line)
+      if filed == revised { continue }
+      count += 1
+      expect page.contains(
+        "\n[{count}] {line.title}: {line.format(filed)} → {line.format(revised)} ("
+      )
+    }
+  }
+
+  expect page.count("\n    Because  ") == count
+}
