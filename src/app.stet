@@ -1,13 +1,18 @@
 // The state of the form, and what the officer can do to it. It knows nothing about the screen.
 import ./amendment { Amendment }
 import ./lines { Line, Schedule }
+import ./reasons
 import ./returns { Place }
+import ./statement
 import ./typed
 
 // A correction that's still being typed.
 pub data Draft { place: Place, figure: Text, note: Text, problem: Text = "" }
 
-pub type Mode = browsing | correcting(Draft) | confirming_restore_all
+// The lines are shared, since the state is copied for each key.
+pub data Page { title: Text, lines: Frozen<List<Text>> }
+
+pub type Mode = browsing | correcting(Draft) | reading(Page) | confirming_restore_all
 
 pub data App {
   taxpayer: Text,
@@ -106,6 +111,23 @@ pub fn App.restore(edit self) {
 pub fn App.restore_all(edit self) {
   @amendment.restore_all()
   @notice = "Every entry is as it was filed."
+}
+
+pub fn App.read_chain(edit self) {
+  place = @cursor()
+  if not @amendment.has_changed(place) {
+    @notice = "{place.line.title} hasn't changed."
+    return
+  }
+
+  steps = statement.steps(@amendment, reasons.chain(@amendment, place))
+  @read("Why it changed: {@amendment.name(place)}", steps)
+}
+
+pub fn App.read_statement(edit self) { @read("Statement", statement.write(@taxpayer, @amendment)) }
+
+pub fn App.read(edit self, title: Str, text: Str) {
+  @mode = :reading(Page { title, lines: Frozen.of(text.trim().lines().map(line => Text(line))) })
 }
 
 // Names the schedules that have just opened, and moves to this year's first entry in them.

@@ -5,6 +5,7 @@ import ./app { App }
 import ./dialogs
 import ./form
 import ./money
+import ./reader
 import ./why_panel
 
 // On a screen this wide, the reasons go beside the form and not below it.
@@ -13,26 +14,36 @@ const wide_screen = 130
 // The form marks the selected line itself, since the list would mark its heading too.
 pub const theme = ui.Theme { selection: Style {}, inactive_selection: Style {} }
 
-pub fn show(edit app: App) {
-  title_bar(app)
-  form.year_strip(app)
-  form_and_reasons(edit app)
-  ui.label(" {app.notice}", style: Style { color: :green, bold: true })
-  ui.label(" ←→ year  enter correct  r restore  n next change  a all  q quit", style: Style {
-    dim: true,
-  })
+const help: Str = embed "help.txt"
 
+pub fn show(edit app: App) {
   // A notice lasts until the next key.
   ui.intercept_keys(_ => {
     app.notice.clear()
     false
   })
 
+  title_bar(app)
+  if app.mode is :reading(page) {
+    reader.show(page)
+    footer(app, "↑↓ scroll  esc back")
+  } else {
+    form.year_strip(app)
+    form_and_reasons(edit app)
+    footer(app, "←→ year  enter correct  r restore  w why  s statement  ? all keys  q quit")
+  }
+
   match copy app.mode {
     :browsing => form_keys(edit app)
     :correcting(draft) => dialogs.correction(edit app, draft)
+    :reading(_) => reader_keys(edit app)
     :confirming_restore_all => dialogs.confirm_restore_all(edit app)
   }
+}
+
+fn footer(app: App, keys: Str) {
+  ui.label(" {app.notice}", style: Style { color: :green, bold: true })
+  ui.label(" {keys}", style: Style { dim: true })
 }
 
 fn title_bar(app: App) {
@@ -69,5 +80,12 @@ fn form_keys(edit app: App) {
   if ui.is_pressed(:char('r')) { app.restore() }
   if ui.is_pressed(:char('R')) { app.mode = :confirming_restore_all }
   if ui.is_pressed(:char('a')) { app.shows_all_schedules = not app.shows_all_schedules }
+  if ui.is_pressed(:char('w')) { app.read_chain() }
+  if ui.is_pressed(:char('s')) { app.read_statement() }
+  if ui.is_pressed(:char('?')) { app.read("Keys", help) }
   if ui.is_pressed(:char('q')) { ui.quit() }
+}
+
+fn reader_keys(edit app: App) {
+  if ui.is_pressed(:escape) or ui.is_pressed(:char('q')) { app.mode = :browsing }
 }

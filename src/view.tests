@@ -5,6 +5,7 @@ import ./amendment { Amendment }
 const down = "\x1b[B"
 const right = "\x1b[C"
 const left = "\x1b[D"
+const end = "\x1b[F"
 const escape = "\x1b"
 
 type Counter { app: App, session: ui.Session }
@@ -117,4 +118,20 @@ test "the selected line is explained, beside the form or below it" {
   expect screen.contains("Income tax, 2023") and screen.contains("17.5% × 23,472.00 → 5,577.60")
   expect screen.contains("Because Taxable income rose by 1,000.00")
   expect screen.contains("From Interest received, 2021")
+}
+
+test "w shows a line's whole chain, and Esc goes back to that line" {
+  var counter = Counter()
+  expect counter.press("w").contains("Salary and wages hasn't changed.")
+  screen = counter.press(down + "1000\r" + right + right + end + "w")
+  expect screen.contains("Why it changed: Balance to pay, 2023")
+  expect screen.contains("[1] Interest received: 0.00 → 1,000.00")
+  expect counter.press(end).contains("Balance to pay: 1,009.60 → 1,184.60 (+175.00)")
+  expect counter.press(escape).contains("Balance to pay 1,009.60 1,184.60 +175.00")
+}
+
+test "s shows the statement, and ? the keys" {
+  var counter = Counter()
+  expect counter.press("+1\rs").contains("[1] Salary and wages, 2021: 9,200.00 → 9,201.00")
+  expect counter.press("q?").contains("Restore every entry") and not counter.session.has_quit()
 }
