@@ -12,7 +12,17 @@ pub data Draft { place: Place, figure: Text, note: Text, problem: Text = "" }
 // The lines are shared, since the state is copied for each key.
 pub data Page { title: Text, lines: Frozen<List<Text>> }
 
-pub type Mode = browsing | correcting(Draft) | reading(Page) | confirming_restore_all
+pub fn Page.new(title: Str, text: Str) -> Page {
+  Page { title, lines: Frozen.of(text.trim().lines().map(line => Text(line))) }
+}
+
+pub type Mode =
+  | browsing
+  | correcting(Draft)
+  | reading(Page)
+  | reading_statement(Page)
+  | confirming_restore_all
+  | confirming_quit
 
 pub data App {
   taxpayer: Text,
@@ -26,6 +36,10 @@ pub data App {
 
   // What her last action did.
   notice: Text = "",
+  is_notice_a_failure: Bool = false,
+
+  // What the last statement that was saved describes.
+  saved: Frozen<Amendment>? = none,
 }
 
 pub fn App.visible_lines(self) -> List<Line> {
@@ -121,13 +135,33 @@ pub fn App.read_chain(edit self) {
   }
 
   steps = statement.steps(@amendment, reasons.chain(@amendment, place))
-  @read("Why it changed: {@amendment.name(place)}", steps)
+  @mode = :reading(Page("Why it changed: {@amendment.name(place)}", steps))
 }
 
-pub fn App.read_statement(edit self) { @read("Statement", statement.write(@taxpayer, @amendment)) }
+pub fn App.statement_text(self) -> Text { statement.write(@taxpayer, @amendment) }
 
-pub fn App.read(edit self, title: Str, text: Str) {
-  @mode = :reading(Page { title, lines: Frozen.of(text.trim().lines().map(line => Text(line))) })
+pub fn App.read_statement(edit self) {
+  @mode = :reading_statement(Page("Statement", @statement_text()))
+}
+
+pub fn App.mark_saved(edit self, file_name: Str) {
+  @saved = Frozen.of(@amendment)
+  @notice = "Saved as {file_name}"
+}
+
+pub fn App.mark_not_saved(edit self, reason: Str) {
+  @notice = "Not saved: {reason}"
+  @is_notice_a_failure = true
+}
+
+pub fn App.clear_notice(edit self) {
+  @notice.clear()
+  @is_notice_a_failure = false
+}
+
+pub fn App.has_unsaved_corrections(self) -> Bool {
+  @amendment.revised != @amendment.filed
+    and not (@saved is some(saved) and saved.value == @amendment)
 }
 
 // Names the schedules that have just opened, and moves to this year's first entry in them.

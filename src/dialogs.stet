@@ -42,6 +42,16 @@ pub fn confirm_restore_all(edit app: App) {
   }
 }
 
+pub fn confirm_quit(edit app: App) {
+  if confirm(
+    edit app,
+    "Quit without saving?",
+    "These corrections aren't in a saved statement yet.",
+  ) {
+    ui.quit()
+  }
+}
+
 fn confirm(edit app: App, question: Str, consequence: Str) -> Bool {
   var is_confirmed = false
   ui.dialog("confirm", question, width: :fixed(58), gap: 1, () => {

@@ -14,6 +14,6 @@ Moving
 
 Explaining
   w              Read why this line changed, from the correction onward
-  s              Read the amendment statement
+  s              Read the amendment statement, and then enter to save it
 
   q              Quit

@@ -1,4 +1,4 @@
-// amend CASE
+// amend CASE [--out FOLDER]
 //
 // Opens a taxpayer's filed returns in a form, where an officer corrects them.
 import cli
@@ -9,26 +9,38 @@ import terminal
 import extra/term_ui as ui
 import ./amendment { Amendment }
 import ./app { App }
+import ./archive
 import ./case_file { Case, InvalidCase }
 import ./view
 
 // Amends a tax return, and the years after it.
 data Options {
   case: cli.File,  // the filed returns, as JSON
+  out: cli.File?,  // where to save statements, in place of ./statements
 }
 
-Options is cli.Cli { case as "CASE" }
+Options is cli.Cli { case as "CASE", out as "--out FOLDER" }
 
 // How long the program has to finish after a signal such as SIGTERM.
 const time_to_stop = 5s
 
+fn save(edit app: App, folder: Path) {
+  file = archive.save_statement(folder, app.statement_text()) catch e {
+    return app.mark_not_saved("{e.unquoted()}")
+  }
+
+  app.mark_saved("{file.display()}")
+}
+
 // Takes over the terminal, runs the view until it ends, and then puts the terminal back.
-fn run_on_screen(edit app: App) -> ui.Ending {
+fn run_on_screen(edit app: App, folder: Path) -> ui.Ending {
   (ending, received) = terminal.full_screen(time_to_stop, screen => with ScreenIo = screen.io() {
     ui.run(
       edit app,
       ui.Options { theme: view.theme },
-      (edit draft, edit provider) => with ui.View = edit provider { view.show(edit draft) },
+      (edit draft, edit provider) => with ui.View = edit provider {
+        view.show(edit draft, (edit current) => save(edit current, folder))
+      },
     )
   })
 
@@ -48,7 +60,8 @@ fn main() -> u8 {
   }
 
   var app = App { taxpayer: loaded.taxpayer, amendment: Amendment(loaded.filed) }
-  ending = run_on_screen(edit app) catch e {
+  folder: Path = if options.out is some(out) { out.path() } else { "statements" }
+  ending = run_on_screen(edit app, folder) catch e {
     return io.report(1, "amend: can't use the terminal: {e}")
   }
 

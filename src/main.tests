@@ -2,6 +2,7 @@
 import sockets { FakeSignals }
 import system { FakeDisk, FakeEnv, FakeLog, FakeStdin, FakeStdout }
 import unix { FakeTerminal }
+import extra/tui
 import ./fixtures { sample_json }
 
 fn disk_with_case() -> FakeDisk {
@@ -11,12 +12,23 @@ fn disk_with_case() -> FakeDisk {
 }
 
 with Env = FakeEnv { vars: Map(), arguments: ["case.json"] },
-  Fs, Disk = disk_with_case(),
+  Fs, Disk, FileInfo, FileControl = disk_with_case(),
   Log = FakeLog.new(),
   Signals = FakeSignals.new(),
   Stdin = FakeStdin { input: [], stays_open: true },
   Stdout, Console = FakeStdout.new(),
   Terminal = FakeTerminal.new()
+
+// Only the cells that change are sent, so the output has to be played on a terminal to be read.
+fn was_on_screen(text: Str) -> Bool {
+  var terminal_screen = tui.Pane.new(80, 24, 0)
+  for chunk in Stdout.out.chunks(16) {
+    _ = terminal_screen.push(chunk)
+    if terminal_screen.frame(0).text().contains(text) { return true }
+  }
+
+  false
+}
 
 test "q quits, and the terminal is put back" {
   // If the q were lost, the program would rightly keep running.
@@ -50,4 +62,34 @@ test "it says why a case can't be loaded" {
   expect main() == 1 and Log.lines.any(line => line.contains("in 2021, balance was filed as 0.00"))
   Fs.files.clear()
   expect main() == 1 and Log.lines.any(line => line.contains("no such file"))
+}
+
+test "each statement is saved in a new file, and the case is left alone" {
+  run_as_written()
+  Stdin.after(1s, "+1000\rs\rq+1000\rs\r")
+  Stdin.after(2s, "qq")
+  expect main() == 0 and was_on_screen("Saved as statements/amendment-2.txt")
+  expect io.read_text("statements/amendment-1.txt").contains("$175.00 more to pay")
+  expect io.read_text("statements/amendment-2.txt").contains("$350.00 more to pay")
+  expect Fs.files["case.json"] == sample_json
+}
+
+test "a case survives even if it has a statement's name, in the statements' folder" {
+  run_as_written()
+  io.make_folders("work")
+  io.save("work/amendment-1.txt", sample_json)
+  Env.arguments = ["work/amendment-1.txt", "--out", "work"]
+  Stdin.after(1s, "s\rqq")
+  expect main() == 0 and io.exists("work/amendment-2.txt")
+  expect Fs.files["work/amendment-1.txt"] == sample_json
+}
+
+test "a save that fails is reported, and the corrections still count as unsaved" {
+  run_as_written()
+  Fs.free_bytes = 0
+  Stdin.after(1s, "1\rs\r")
+  Stdin.after(2s, "qq")
+  Stdin.after(3s, "y")
+  expect main() == 0 and not io.exists("statements/amendment-1.txt")
+  expect was_on_screen("Not saved") and was_on_screen("Quit without saving?")
 }

@@ -1,7 +1,7 @@
 // What the screen shows, and what each key does.
 import extra/term_ui as ui
 import extra/tui { Style }
-import ./app { App }
+import ./app { App, Page }
 import ./dialogs
 import ./form
 import ./money
@@ -16,10 +16,11 @@ pub const theme = ui.Theme { selection: Style {}, inactive_selection: Style {} }
 
 const help: Str = embed "help.txt"
 
-pub fn show(edit app: App) {
+// `save` is called when she asks for the statement to be saved.
+pub fn show(edit app: App, save: fn(edit App)) {
   // A notice lasts until the next key.
   ui.intercept_keys(_ => {
-    app.notice.clear()
+    app.clear_notice()
     false
   })
 
@@ -27,6 +28,9 @@ pub fn show(edit app: App) {
   if app.mode is :reading(page) {
     reader.show(page)
     footer(app, "↑↓ scroll  esc back")
+  } else if app.mode is :reading_statement(page) {
+    reader.show(page)
+    footer(app, "↑↓ scroll  enter save  esc back")
   } else {
     form.year_strip(app)
     form_and_reasons(edit app)
@@ -37,12 +41,18 @@ pub fn show(edit app: App) {
     :browsing => form_keys(edit app)
     :correcting(draft) => dialogs.correction(edit app, draft)
     :reading(_) => reader_keys(edit app)
+    :reading_statement(_) => {
+      if ui.is_pressed(:enter) { save(edit app) }
+      reader_keys(edit app)
+    }
     :confirming_restore_all => dialogs.confirm_restore_all(edit app)
+    :confirming_quit => dialogs.confirm_quit(edit app)
   }
 }
 
 fn footer(app: App, keys: Str) {
-  ui.label(" {app.notice}", style: Style { color: :green, bold: true })
+  color: tui.Color = if app.is_notice_a_failure { :red } else { :green }
+  ui.label(" {app.notice}", style: Style { color, bold: true })
   ui.label(" {keys}", style: Style { dim: true })
 }
 
@@ -82,8 +92,10 @@ fn form_keys(edit app: App) {
   if ui.is_pressed(:char('a')) { app.shows_all_schedules = not app.shows_all_schedules }
   if ui.is_pressed(:char('w')) { app.read_chain() }
   if ui.is_pressed(:char('s')) { app.read_statement() }
-  if ui.is_pressed(:char('?')) { app.read("Keys", help) }
-  if ui.is_pressed(:char('q')) { ui.quit() }
+  if ui.is_pressed(:char('?')) { app.mode = :reading(Page("Keys", help)) }
+  if ui.is_pressed(:char('q')) {
+    if app.has_unsaved_corrections() { app.mode = :confirming_quit } else { ui.quit() }
+  }
 }
 
 fn reader_keys(edit app: App) {

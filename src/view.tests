@@ -17,7 +17,10 @@ fn Counter.new(take amendment: Amendment = sample(), size: (Int, Int) = (80, 24)
 // Returns the text on the screen after these keys, with each run of spaces as one.
 fn Counter.press(edit self, keys: Str) -> Text {
   @session.send_keys(keys)
-  frame = @session.render((edit provider) => with ui.View = edit provider { show(edit @app) })
+  frame = @session.render((edit provider) => with ui.View = edit provider {
+    show(edit @app, (edit current) => current.mark_saved("a file"))
+  })
+
   frame.text().lines().map(line => line.words().list().join(" ")).join("\n")
 }
 
@@ -134,4 +137,41 @@ test "s shows the statement, and ? the keys" {
   var counter = Counter()
   expect counter.press("+1\rs").contains("[1] Salary and wages, 2021: 9,200.00 → 9,201.00")
   expect counter.press("q?").contains("Restore every entry") and not counter.session.has_quit()
+}
+
+test "q asks first, but only if there are corrections that no saved statement has" {
+  (keys, asks) = each(
+    ("", false),
+    ("1\r", true),
+    ("1\rr", false),
+    ("1\rs\rq", false),
+    ("1\rs\rq2\r", true),
+    ("1\rs\rq\r\tA reason\r", true),
+  )
+  var counter = Counter()
+  expect counter.press(keys + "q").contains("Quit without saving?") == asks
+  expect counter.session.has_quit() == not asks
+}
+
+test "no keys, on any screen, crash the form or change what was filed" (
+  choices: List<u8>,
+  columns: u8,
+  rows: u8,
+) {
+  var counter = Counter(size: (columns, rows % 50))
+  _ = counter.press("")
+  for choice in choices.first_items(40) {
+    events = counter.session.active_events()
+
+    // A text input's own events never include a digit.
+    if choice >= 230 {
+      counter.session.send_keys("{choice}\r")
+    } else {
+      counter.session.send_event(events[choice % events.size])
+    }
+
+    _ = counter.press("")
+  }
+
+  expect counter.app.amendment.filed == sample().filed
 }

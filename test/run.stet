@@ -33,11 +33,16 @@ fn main() {
   terminal = Exec.stream(child, :input) else panic("it has no terminal")
   var screen = tui.Pane.new(80, 24, 0)
   wait_for(terminal, edit screen, "Salary and wages")
-  terminal.add("\x1b[F".bytes)
-  wait_for(terminal, edit screen, "Balance to pay")
-  terminal.add("q".bytes)
+  terminal.add("+1000\r".bytes)
+  wait_for(terminal, edit screen, "$175.00 more to pay")
+  terminal.add("s\r".bytes)
+  wait_for(terminal, edit screen, "Saved as statements/amendment-1.txt")
+  terminal.add("qq".bytes)
 
   // Read to the end, since it can't end while the terminal's buffer is full.
   while tasks.limit_waits(10s, () => terminal.next()) is not none {}
   if not exec.wait_for_end(child) is :exited(0) { panic("it didn't end cleanly") }
+
+  saved = io.read_text("statements/amendment-1.txt")
+  if not saved.contains("Salary and wages, 2021") { panic("the statement has no correction") }
 }
