@@ -91,6 +91,8 @@ test "rent opens the rental schedule and leads her to it, and a loss opens it in
   var counter = Counter()
   screen = counter.press(right + right + down.repeat(3) + "5000\r")
   expect screen.contains("Opened: Rental schedule 2023") and screen.contains("Rental schedule NEW")
+  expect screen.contains("asks for Rental expenses and Mortgage interest")
+  expect screen.contains("Feeds Rental profit")
   expect counter.app.cursor() == at(2023, :rental_expenses)
   expect counter.press("6000\r").contains("Opened: Rental schedule 2024, 2025")
 }

@@ -2,6 +2,8 @@
 import extra/term_ui as ui
 import extra/tui { Style }
 import ./amendment { Amendment }
+import ./formulas { formula_for }
+import ./lines { Line }
 import ./reasons
 import ./returns { Place }
 import ./wording
@@ -13,13 +15,27 @@ pub fn show(amended: Amendment, place: Place, width: ui.Length, height: ui.Lengt
 }
 
 fn entry(amended: Amendment, place: Place) {
-  if not amended.has_changed(place) {
-    return ui.text("Type the right figure, or +50 to add 50.00 that was left off.")
+  // A new schedule's other entries may be below the edge of the form.
+  schedule = place.line.schedule
+  if amended.is_newly_needed(place.year, schedule) {
+    item(
+      "New",
+      "The {schedule.title} asks for {titles(line => line.schedule == schedule and line.is_entry())}.",
+    )
   }
 
-  item("Filed", wording.working(amended.filed, place))
-  item("Revised", wording.working(amended.revised, place))
+  year = amended.revised.years[place.year]
+  fed = titles(line => formula_for(line, year.rules).inputs().has(place.line))
+  item("Feeds", if fed.is_empty() { "Nothing, under the {year.number} rules" } else { fed })
   if not amended.note(place).is_empty() { item("Reason", amended.note(place)) }
+  item(
+    "Keys",
+    if amended.has_changed(place) {
+      "r restores the filed figure."
+    } else {
+      "Type the right figure, or + and what was left off."
+    },
+  )
 }
 
 fn calculation(amended: Amendment, place: Place) {
@@ -34,6 +50,10 @@ fn calculation(amended: Amendment, place: Place) {
   item("Because", causes.map(cause => amended.describe_change(cause, place.year)).join("; "))
   corrections = reasons.chain(amended, place).filter(step => step.line.is_entry())
   item("From", corrections.map(step => amended.name(step)).join("; "))
+}
+
+fn titles(is_wanted: fn(Line) -> Bool) -> Text {
+  Line.all.filter(line => is_wanted(line)).map(line => line.title).join(" and ")
 }
 
 fn item(title: Str, content: Str) {
