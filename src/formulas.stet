@@ -1,8 +1,10 @@
 // How each line is worked out. A formula is data, so that a line's figure, its working and its
 // reasons all come from one definition and can't disagree.
+part formula_proofs
+
 import ./lines { Line }
 import ./money { Amount, Money, Percent, Rounding, percent_of }
-import ./rules { Abatement, Bands, Rules, tax_on }
+import ./rules { Abatement, Bands, Rules, exact_tax, tax_on }
 import ./sheet { Sheet }
 
 pub type Formula =
@@ -83,6 +85,9 @@ pub fn formula_for(line: Line, year: Rules) -> Formula {
 
 // Returns none for a line that's entered.
 pub fn Formula.evaluate(self, now: Sheet, previous: Sheet) -> Money? {
+  claim (result is none) == (self is :entered)
+  claim if result is some(figure) { figure.units == @cents(now, previous) }
+
   match self {
     :entered => none
     :not_in_force => 0
@@ -110,6 +115,8 @@ pub fn Formula.evaluate(self, now: Sheet, previous: Sheet) -> Money? {
 
 // Returns the lines of its own year that the formula reads.
 pub fn Formula.inputs(self) -> List<Line> {
+  claim every input: Line { result.has(input) == @reads(input) }
+
   match self {
     :entered | :not_in_force | :brought_forward(_) => []
     :total(plus, minus) => plus + minus
@@ -124,7 +131,24 @@ pub fn Formula.inputs(self) -> List<Line> {
 
 // Fills in every calculated line, from the sheet's entries and the year before's figures.
 pub fn work_out(edit now: Sheet, year: Rules, previous: Sheet) {
-  for line in Line.all {
+  claim follows_rules(now, year, previous)
+  claim same_entries(now, old now)
+
+  for index, line in Line.all {
+    invariant every done: Line {
+      if Int(done) < index { is_worked_out(done, now, year, previous) }
+    }
+
+    invariant same_entries(now, old now)
+
+    spec before = now
     if formula_for(line, year).evaluate(now, previous) is some(figure) { now.set(line, figure) }
+    proof formula_is_in_order(line, year)
+    prove every done: Line {
+      if Int(done) <= index { is_worked_out(done, now, year, previous) }
+    } by {
+      formula_is_in_order(done, year)
+      same_inputs_same_figure(formula_for(done, year), before, now, previous, previous)
+    }
   }
 }

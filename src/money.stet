@@ -21,9 +21,28 @@ pub table Rounding | step: Int | is_nearest: Bool | description: Str {
   nearest_dollar   | 1_000_000 | true             | "rounded to the nearest dollar"
 }
 
+// What each rounding means, from millionths of a dollar to cents.
+pub spec fn Rounding.cents(self, millionths: Int) -> Int {
+  match self {
+    :cents_down => millionths / 10_000
+    :nearest_cent => (millionths + 5_000) / 10_000
+    :dollars_down => millionths / 1_000_000 * 100
+    :nearest_dollar => (millionths + 500_000) / 1_000_000 * 100
+  }
+}
+
 // A half goes up.
 pub fn Rounding.apply(self, exact: Unrounded) -> Money {
   require exact >= 0
+  claim result.units == @cents(exact.units)
+
+  // The result is a whole number of steps, and is as close as this rounding promises.
+  claim result.units * 10_000 % @step == 0
+  claim if @is_nearest {
+    -@step < 2 * (result.units * 10_000 - exact.units) <= @step
+  } else {
+    0 <= exact.units - result.units * 10_000 < @step
+  }
 
   nudge = if @is_nearest { @step / 2 } else { 0 }
   Money.units((exact.units + nudge) / @step * (@step / 10_000))

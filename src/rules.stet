@@ -47,10 +47,23 @@ pub fn income_in_band(income: Money, bands: [Band], index: Size) -> Money {
   max(top - bands[index].above, 0)
 }
 
+// The tax in the first `count` bands, in millionths of a dollar.
+pub spec fn exact_tax(income: Money, bands: [Band], count: Int) -> Int {
+  if count <= 0 or count > bands.size { return 0 }
+  band = bands[count - 1]
+  above_band = if count < bands.size { max(income.units - bands[count].above.units, 0) } else { 0 }
+  in_band = max(income.units - above_band - band.above.units, 0)
+  exact_tax(income, bands, count - 1) + in_band * band.percent.units
+}
+
 // The bands' tax is added up exactly, and rounded once.
 pub fn tax_on(income: Money, bands: [Band], rounding: Rounding) -> Money {
+  claim result.units == rounding.cents(exact_tax(income, bands, bands.size))
+
   var tax: Unrounded = 0
   for index, band in bands {
+    invariant tax.units == exact_tax(income, bands, index)
+
     tax += percent_of(income_in_band(income, bands, index), band.percent)
   }
 
@@ -62,6 +75,9 @@ pub fn Abatement.excess(self, income: Money) -> Money { max(income - @above, 0) 
 // Returns what's left of a credit. It's the reduction that's rounded, so that rounding can never
 // make a credit larger than the full one.
 pub fn Abatement.shrink(self, full: Money, income: Money, rounding: Rounding) -> Money {
+  // A shrinking credit never grows, and never turns into a charge.
+  claim 0 <= result <= max(full, 0)
+
   reduction = rounding.apply(percent_of(@excess(income), @percent))
   max(full - reduction, 0)
 }

@@ -1,0 +1,92 @@
+// What the formulas mean, in exact arithmetic, and the facts about them that other proofs use.
+part of formulas
+
+pub spec fn Formula.cents(self, now: Sheet, previous: Sheet) -> Int {
+  match self {
+    :entered | :not_in_force => 0
+    :brought_forward(carried) => previous.get(carried).units
+    :total(plus, minus) => total_cents(plus, now) - total_cents(minus, now)
+    :shortfall(line) => max(-now.get(line).units, 0)
+    :capped(line, cap) => max(min(now.get(line).units, now.get(cap).units), 0)
+    :rounded_excess(line, less, rounding) => {
+      rounding.cents(max(now.get(line).units - now.get(less).units, 0) * 10_000)
+    }
+    :share(line, percent, rounding) => rounding.cents(now.get(line).units * percent.units)
+    :banded(income, bands, rounding) =>
+      rounding.cents(exact_tax(now.get(income), bands, bands.size))
+    :per_child(line, first, each_other) => {
+      count = now.get(line).units / 100
+      if count > 0 { first.units + each_other.units * (count - 1) } else { 0 }
+    }
+    :granted(amount, income, min_income, unless) => {
+      if now.get(income) >= min_income and now.get(unless) == 0 { amount.units } else { 0 }
+    }
+    :abated(full, income, abatement, rounding) => {
+      excess = max(now.get(income).units - abatement.above.units, 0)
+      max(now.get(full).units - rounding.cents(excess * abatement.percent.units), 0)
+    }
+  }
+}
+
+spec fn total_cents(terms: [Line], now: Sheet) -> Int { terms.sum(line => now.get(line).units) }
+
+pub spec fn Formula.reads(self, input: Line) -> Bool {
+  match self {
+    :entered | :not_in_force | :brought_forward(_) => false
+    :total(plus, minus) => plus.has(input) or minus.has(input)
+    :shortfall(line) | :share(line, _, _) | :banded(line, _, _) | :per_child(line, _, _) =>
+      input == line
+    :capped(line, other) | :rounded_excess(line, other, _) | :abated(line, other, _, _) =>
+      input == line or input == other
+    :granted(_, income, _, unless) => input == income or input == unless
+  }
+}
+
+pub spec fn is_worked_out(line: Line, now: Sheet, year: Rules, previous: Sheet) -> Bool {
+  line.is_entry() or now.get(line).units == formula_for(line, year).cents(now, previous)
+}
+
+pub spec fn follows_rules(now: Sheet, year: Rules, previous: Sheet) -> Bool {
+  every line: Line { is_worked_out(line, now, year, previous) }
+}
+
+pub spec fn same_entries(a: Sheet, b: Sheet) -> Bool {
+  every line: Line {
+    if line.is_entry() { a.get(line) == b.get(line) }
+  }
+}
+
+// A line reads only the lines above it, and has a formula unless it's an entry.
+pub proof fn formula_is_in_order(line: Line, year: Rules) {
+  claim every input: Line {
+    if formula_for(line, year).reads(input) { Int(input) < Int(line) }
+  }
+
+  claim (formula_for(line, year) is :entered) == line.is_entry()
+}
+
+// A formula depends on nothing but the lines that it's said to read.
+pub proof fn same_inputs_same_figure(
+  formula: Formula,
+  a: Sheet,
+  b: Sheet,
+  before_a: Sheet,
+  before_b: Sheet,
+) {
+  claim if agree_on_inputs(formula, a, b, before_a, before_b) {
+    formula.cents(a, before_a) == formula.cents(b, before_b)
+  }
+}
+
+pub spec fn agree_on_inputs(
+  formula: Formula,
+  a: Sheet,
+  b: Sheet,
+  before_a: Sheet,
+  before_b: Sheet,
+) -> Bool {
+  if formula is :brought_forward(line) { return before_a.get(line) == before_b.get(line) }
+  every input: Line {
+    if formula.reads(input) { a.get(input) == b.get(input) }
+  }
+}
