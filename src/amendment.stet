@@ -1,7 +1,8 @@
 // The filed returns, beside a revised copy that takes the officer's corrections.
+import ./formulas { same_entries }
 import ./lines { Line, Schedule }
 import ./money { Amount, Money }
-import ./returns { Place, Returns }
+import ./returns { Place, Returns, only_enters, same_rules }
 
 // `notes` has the officer's reason for each correction that she gave one for.
 pub type Amendment {
@@ -9,8 +10,16 @@ pub type Amendment {
   pub readonly revised: Returns,
   notes: Map<Place, Text> = Map(),
 }
+  claim same_rules(@filed.years, @revised.years) and @filed.opening == @revised.opening
 
-pub fn Amendment.new(take filed: Returns) -> Amendment { Amendment { filed, revised: filed } }
+  // The filed figures are never overwritten.
+  claim every method { @filed == old @filed }
+
+pub fn Amendment.new(take filed: Returns) -> Amendment {
+  claim result.filed == old filed and result.revised == old filed
+
+  Amendment { filed, revised: filed }
+}
 
 pub fn Amendment.year_count(self) -> Size { @filed.years.size }
 
@@ -19,6 +28,8 @@ pub fn Amendment.year_number(self, year: Size) -> Int { @filed.years[year].numbe
 // An entry that's back at its filed figure is no longer a correction, so it has no note.
 pub fn Amendment.correct(edit self, place: Place, amount: Amount, note: Str = "") {
   require place.year < @year_count() and place.line.accepts(amount)
+  claim only_enters(old @revised.years, @revised.years, place, amount)
+  claim every year in 0..place.year { @revised.years[year] == (old @revised.years)[year] }
 
   @revised.enter(place, amount)
   if note.is_empty() or amount == @filed.get(place) {
@@ -28,9 +39,16 @@ pub fn Amendment.correct(edit self, place: Place, amount: Amount, note: Str = ""
   }
 }
 
-pub fn Amendment.restore(edit self, place: Place) { @correct(place, @filed.get(place)) }
+pub fn Amendment.restore(edit self, place: Place) {
+  require place.year < @year_count()
+  claim only_enters(old @revised.years, @revised.years, place, @filed.get(place))
+
+  @correct(place, @filed.get(place))
+}
 
 pub fn Amendment.restore_all(edit self) {
+  claim @revised == @filed
+
   @revised = @filed
   @notes.clear()
 }
@@ -94,4 +112,21 @@ pub fn Amendment.is_newly_needed(self, year: Size, schedule: Schedule) -> Bool {
 
 pub fn Amendment.has_opened(self, year: Size, schedule: Schedule, since: Amendment) -> Bool {
   @needs(year, schedule) and not since.needs(year, schedule)
+}
+
+// Restoring the original entries brings every difference back to exactly zero, however the
+// amendment got there. With a smaller `count`, it says the same of the years before a correction.
+pub proof fn restored_entries_leave_no_difference(amended: Amendment, count: Size) {
+  require count <= amended.year_count()
+  require every year in 0..count {
+    same_entries(amended.filed.years[year].sheet, amended.revised.years[year].sheet)
+  }
+
+  claim every year: Size {
+    every line: Line {
+      if year < count { amended.difference(Place { year, line }) == 0 }
+    }
+  }
+
+  returns.same_entries_same_years(amended.filed, amended.revised, count)
 }

@@ -90,3 +90,30 @@ pub spec fn agree_on_inputs(
     if formula.reads(input) { a.get(input) == b.get(input) }
   }
 }
+
+// The entries, the rules and the year before decide the first `count` lines.
+pub proof fn same_entries_same_lines(
+  a: Sheet,
+  b: Sheet,
+  year: Rules,
+  before_a: Sheet,
+  before_b: Sheet,
+  count: Size,
+) {
+  require follows_rules(a, year, before_a) and follows_rules(b, year, before_b)
+  require same_entries(a, b) and same_figures(before_a, before_b) and count <= Line.all.size
+  claim every line: Line {
+    if Int(line) < count { a.get(line) == b.get(line) }
+  }
+
+  if count > 0 {
+    same_entries_same_lines(a, b, year, before_a, before_b, count - 1)
+    last = Line.all[count - 1]
+    formula_is_in_order(last, year)
+    same_inputs_same_figure(formula_for(last, year), a, b, before_a, before_b)
+  }
+}
+
+pub spec fn same_figures(a: Sheet, b: Sheet) -> Bool {
+  every line: Line { a.get(line) == b.get(line) }
+}

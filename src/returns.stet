@@ -1,5 +1,7 @@
 // A run of consecutive years, each worked out from its own entries and the year before it.
-import ./formulas { work_out }
+part return_proofs
+
+import ./formulas { follows_rules, formula_for, same_entries, work_out }
 import ./lines { Line, Schedule }
 import ./money { Amount, Money }
 import ./rules { Rules }
@@ -19,6 +21,9 @@ pub fn Place.is_before(self, other: Place) -> Bool {
 
 // `opening` stands for the year before the first, and holds the losses that were carried out of it.
 pub type Returns { pub readonly opening: Sheet, pub readonly years: List<Year> }
+  // Each year is calculated under its own rules and rounding.
+  claim every year in 0..@years.size { is_calculated(@years, year, @opening) }
+  claim @opening.get(:loss_carried) >= 0 and @opening.get(:rental_loss_carried) >= 0
 
 // Only the entries in each year's sheet matter, since its other lines are worked out here.
 pub fn Returns.new(
@@ -26,6 +31,11 @@ pub fn Returns.new(
   opening_rental_loss: Amount,
   take years: List<Year>,
 ) -> Returns {
+  claim same_rules(result.years, old years)
+  claim every year in 0..result.years.size {
+    same_entries(result.years[year].sheet, (old years)[year].sheet)
+  }
+
   var opening = sheet.blank()
   opening.set(:loss_carried, opening_loss)
   opening.set(:rental_loss_carried, opening_rental_loss)
@@ -43,6 +53,11 @@ pub fn Returns.get(self, place: Place) -> Money {
 pub fn Returns.needs(self, year: Size, schedule: Schedule) -> Bool {
   require year < @years.size
 
+  // No figure counts from a schedule that isn't shown.
+  claim result or every line: Line {
+    if line.schedule == schedule { @years[year].sheet.get(line) == 0 }
+  }
+
   not schedule.is_optional
     or Line.all.any(line => line.schedule == schedule and @get(Place { year, line }) != 0)
 }
@@ -50,15 +65,35 @@ pub fn Returns.needs(self, year: Size, schedule: Schedule) -> Bool {
 // Changes an entry, and works out its year and the later ones again.
 pub fn Returns.enter(edit self, place: Place, amount: Amount) {
   require place.year < @years.size and place.line.accepts(amount)
+  claim same_rules(@years, old @years) and @opening == old @opening
+  claim only_enters(old @years, @years, place, amount)
+
+  // A correction never changes an earlier year.
+  claim every year in 0..place.year { @years[year] == (old @years)[year] }
 
   @years[place.year].sheet.set(place.line, amount)
   work_out_from(place.year, edit @years, @opening)
 }
 
 fn work_out_from(first: Size, edit years: [Year], opening: Sheet) {
+  proved require first <= years.size
+  proved require every year in 0..first { is_calculated(years, year, opening) }
+  claim every year in 0..years.size { is_calculated(years, year, opening) }
+  claim same_rules(years, old years)
+  claim every year in 0..years.size { same_entries(years[year].sheet, (old years)[year].sheet) }
+  claim every year in 0..first { years[year] == (old years)[year] }
+
   for index in first..years.size {
+    invariant every year in 0..index { is_calculated(years, year, opening) }
+    invariant same_rules(years, old years)
+    invariant every year in 0..years.size {
+      same_entries(years[year].sheet, (old years)[year].sheet)
+    }
+
+    invariant every year in 0..first { years[year] == (old years)[year] }
+
     previous = if index == 0 { opening } else { years[index - 1].sheet }
-    edit year = years[index]
-    work_out(edit year.sheet, year.rules, previous)
+    edit current = years[index]
+    work_out(edit current.sheet, current.rules, previous)
   }
 }

@@ -1,0 +1,50 @@
+// What holds of every run of years.
+part of returns
+
+pub spec fn sheet_before(years: [Year], year: Int, opening: Sheet) -> Sheet {
+  if 0 < year <= years.size { years[year - 1].sheet } else { opening }
+}
+
+pub spec fn is_calculated(years: [Year], year: Int, opening: Sheet) -> Bool {
+  0 <= year < years.size
+    and follows_rules(years[year].sheet, years[year].rules, sheet_before(years, year, opening))
+}
+
+pub spec fn same_rules(a: [Year], b: [Year]) -> Bool {
+  a.size == b.size and every year in 0..a.size {
+    a[year].number == b[year].number and a[year].rules == b[year].rules
+  }
+}
+
+// This entry has the new amount, and every other entry is as it was.
+pub spec fn only_enters(before: [Year], after: [Year], place: Place, amount: Money) -> Bool {
+  before.size == after.size and every year in 0..after.size {
+    every line: Line {
+      is_target = year == place.year and line == place.line
+      if line.is_entry() {
+        after[year].sheet.get(line) == if is_target { amount } else { before[year].sheet.get(line) }
+      }
+    }
+  }
+}
+
+pub proof fn same_entries_same_years(a: Returns, b: Returns, count: Size) {
+  require same_rules(a.years, b.years) and a.opening == b.opening and count <= a.years.size
+  require every year in 0..count { same_entries(a.years[year].sheet, b.years[year].sheet) }
+  claim every year in 0..count {
+    formulas.same_figures(a.years[year].sheet, b.years[year].sheet)
+  }
+
+  if count > 0 {
+    last = count - 1
+    same_entries_same_years(a, b, last)
+    formulas.same_entries_same_lines(
+      a.years[last].sheet,
+      b.years[last].sheet,
+      a.years[last].rules,
+      sheet_before(a.years, last, a.opening),
+      sheet_before(b.years, last, b.opening),
+      Line.all.size,
+    )
+  }
+}
