@@ -84,6 +84,10 @@ pub fn Amendment.figure_texts(self, place: Place) -> List<Text> {
 
 // Returns every line that has changed, in the order in which they're worked out.
 pub fn Amendment.changes(self) -> List<Place> {
+  claim every place: Place {
+    result.has(place) == (place.year < @year_count() and @has_changed(place))
+  }
+
   var changed = List<Place>()
   for year in 0..@year_count() {
     for line in Line.all {
@@ -103,6 +107,13 @@ pub fn Amendment.total_difference(self) -> Money {
 
 // A schedule that was filed stays on the form even if it's emptied, to show its differences.
 pub fn Amendment.needs(self, year: Size, schedule: Schedule) -> Bool {
+  require year < @year_count()
+  claim result or every line: Line {
+    if line.schedule == schedule {
+      @filed.get(Place { year, line }) == 0 and @revised.get(Place { year, line }) == 0
+    }
+  }
+
   @filed.needs(year, schedule) or @revised.needs(year, schedule)
 }
 

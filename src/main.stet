@@ -13,6 +13,9 @@ import ./archive
 import ./case_file { Case, InvalidCase }
 import ./view
 
+// No file is ever replaced, changed or removed, so the filed figures are safe on disk too.
+claim never uses files except [files.read, io.make_folders, io.save_new]
+
 // Amends a tax return, and the years after it.
 data Options {
   case: cli.File,  // the filed returns, as JSON
