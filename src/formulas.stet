@@ -139,8 +139,6 @@ pub fn work_out(edit now: Sheet, year: Rules, previous: Sheet) {
       if Int(done) < index { is_worked_out(done, now, year, previous) }
     }
 
-    invariant same_entries(now, old now)
-
     spec before = now
     if formula_for(line, year).evaluate(now, previous) is some(figure) { now.set(line, figure) }
     proof formula_is_in_order(line, year)

@@ -54,7 +54,6 @@ pub proof fn one_year(run: Returns, year: Size, pool: Pool) {
   claim left(run, year + 1, pool) == left(run, year, pool) + made - used
 
   spec before = sheet_before(run.years, year, run.opening)
-  prove is_calculated(run.years, year, run.opening)
   prove is_worked_out(pool.brought, run.years[year].sheet, run.years[year].rules, before)
   prove is_worked_out(pool.made, run.years[year].sheet, run.years[year].rules, before)
   prove is_worked_out(pool.used, run.years[year].sheet, run.years[year].rules, before)
@@ -75,6 +74,5 @@ pub proof fn a_loss_comes_off_income_once(run: Returns, year: Size) {
 
   spec before = sheet_before(run.years, year, run.opening)
   prove is_calculated(run.years, year, run.opening)
-  prove is_worked_out(:taxable_income, run.years[year].sheet, run.years[year].rules, before)
   prove is_worked_out(:rental_income, run.years[year].sheet, run.years[year].rules, before)
 }

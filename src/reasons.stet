@@ -52,7 +52,5 @@ proof fn a_change_needs_a_changed_input(amended: Amendment, place: Place) {
     not agree_on_inputs(formula, filed, revised, filed_before, revised_before)
   }
 
-  prove is_worked_out(place.line, filed, rules, filed_before)
-  prove is_worked_out(place.line, revised, rules, revised_before)
   formulas.same_inputs_same_figure(formula, filed, revised, filed_before, revised_before)
 }

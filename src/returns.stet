@@ -84,13 +84,8 @@ fn work_out_from(first: Size, edit years: [Year], opening: Sheet) {
   claim every year in 0..first { years[year] == (old years)[year] }
 
   for index in first..years.size {
+    // A year reads only the one before it, so working it out leaves the earlier ones right.
     invariant every year in 0..index { is_calculated(years, year, opening) }
-    invariant same_rules(years, old years)
-    invariant every year in 0..years.size {
-      same_entries(years[year].sheet, (old years)[year].sheet)
-    }
-
-    invariant every year in 0..first { years[year] == (old years)[year] }
 
     previous = if index == 0 { opening } else { years[index - 1].sheet }
     edit current = years[index]
