@@ -3,7 +3,7 @@
 pub type Money = Decimal(2)
 
 // An amount that someone has typed or put in a case file. The limit leaves room to add up and
-// multiply any number of years' amounts without an overflow.
+// multiply the longest case's amounts without an overflow.
 pub const max_amount: Money = 99_999_999.99
 pub type Amount = Money where 0 <= it <= max_amount
 

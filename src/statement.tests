@@ -1,4 +1,6 @@
-import ./fixtures { Slip, at, sample, sample_after }
+import ./fixtures { Slip, at, sample, sample_after, sheet_of, usual_rules }
+import ./returns { Returns, Year }
+import ./rules { Abatement, Band, FamilyCredit, Rules }
 
 test "a statement has the balances, the corrections and a reason for each difference" {
   var amended = sample()
@@ -100,4 +102,29 @@ test "every difference is in the statement, with a reason" (slips: List<Slip>) {
   }
 
   expect page.count("\n    Because  ") == count
+}
+
+test "the largest income, rates and credits don't overflow" {
+  largest = money.max_amount
+  year_rules = Rules {
+    ..usual_rules,
+    bands: [Band { above: 0, percent: 100 }],
+    donation_percent: 100,
+    family_credit: FamilyCredit {
+      first_child: largest,
+      each_other_child: largest,
+      abatement: Abatement { above: 0, percent: 100 },
+    },
+  }
+
+  var amended =
+    Amendment(Returns(0, 0, [Year { number: 2021, rules: year_rules, sheet: sheet_of([]) }]))
+  for line in [Line.salary, :interest, :sales, :rents, :other_income, :donations] {
+    amended.correct(at(2021, line), largest)
+  }
+
+  amended.correct(at(2021, :children), 99)
+
+  // The tax is 499,999,999, on whole dollars. The credits are 99 − 5 + 1 times the largest amount.
+  expect write("Mere", amended).contains("$9,000,000,000.05 less to pay")
 }
