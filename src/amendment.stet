@@ -55,9 +55,21 @@ pub fn Amendment.restore_all(edit self) {
 
 pub fn Amendment.note(self, place: Place) -> Str { @notes.get(place) else "" }
 
-pub fn Amendment.difference(self, place: Place) -> Money { @revised.get(place) - @filed.get(place) }
+pub fn Amendment.difference(self, place: Place) -> Money {
+  require place.year < @year_count()
+  claim result.units
+    == @revised.years[place.year].sheet.get(place.line).units
+      - @filed.years[place.year].sheet.get(place.line).units
+
+  @revised.get(place) - @filed.get(place)
+}
 
 pub fn Amendment.has_changed(self, place: Place) -> Bool {
+  require place.year < @year_count()
+  claim result
+    == (@revised.years[place.year].sheet.get(place.line)
+      != @filed.years[place.year].sheet.get(place.line))
+
   @revised.get(place) != @filed.get(place)
 }
 
