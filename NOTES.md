@@ -12,3 +12,17 @@
 5. A correction never changes an earlier year.
 6. Every line that changes is explained, by a chain of reasons that ends at a correction.
 7. No figure counts from a schedule that the officer can't see.
+
+## Other rules
+- An optional schedule is on the form when any of its filed or revised figures isn't 0.
+- A line's reasons are those of its inputs that changed. That includes one that had no effect by itself, such as the larger side of a "lesser of". The working shows which mattered.
+- A loss is used as early as it can be. It comes off net income, and then the rest is rounded.
+- A ring-fenced rental loss is only ever used against rental profit, even in a later year that has no ring fence.
+- Tax is rounded once, after the bands are added up. A half rounds up. For a shrinking credit, it's the reduction that's rounded.
+- The family and earner credits go by net income, before any carried loss.
+- The family and donation credits can be refunded. The earner credit is capped at the tax, and isn't given with a family credit.
+- Donations count only up to the taxable income.
+- An entry is from 0 to 99,999,999.99, or 0 to 99 children. A third decimal place or a misplaced comma is refused, and never rounded.
+- A reason is dropped when its entry is back at the filed figure.
+- Corrections aren't kept between runs. `q` asks if they aren't in a saved statement, but Ctrl-C and signals end the program at once.
+- The exit code is 0 after `q`, 130 after Ctrl-C, 1 if the case or the terminal can't be used, and 2 for a wrong command line.
