@@ -4,7 +4,7 @@ import ./lines { Line }
 import ./money { Amount, Money }
 import ./returns { Place, Returns, Year, YearNumber }
 import ./rules { Rules }
-import ./sheet
+import ./sheet { Sheet }
 
 pub data Case { taxpayer: Text, filed: Returns }
 
@@ -20,7 +20,42 @@ data CaseFile is Json {
 // `filed` has the entries that aren't 0, the balance, and any other calculated lines.
 data FiledYear { year: YearNumber, rules: Rules, filed: Map<Text, Money> }
 
+// The returns have the file's own opening losses and years, and no year is skipped.
+spec fn CaseFile.describes(self, run: Returns) -> Bool {
+  run.opening.get(:loss_carried) == @opening_loss
+    and run.opening.get(:rental_loss_carried) == @opening_rental_loss
+    and run.years.size == @years.size
+    and @years.size > 0
+    and every year in 0..@years.size { @years[year].describes(run.years[year]) }
+    and every year in 1..@years.size { @years[year].year == @years[year - 1].year + 1 }
+}
+
+spec fn FiledYear.describes(self, year: Year) -> Bool {
+  @gives_entries(year) and @agrees_with(year.sheet)
+}
+
+spec fn FiledYear.gives_entries(self, year: Year) -> Bool {
+  year.number == @year and year.rules == @rules and every line: Line {
+    figure = year.sheet.get(line)
+    if line.is_entry() {
+      figure == (@filed.get(line.name) else 0) and line.accepts(figure)
+    }
+  }
+}
+
+spec fn FiledYear.agrees_with(self, worked: Sheet) -> Bool {
+  @filed.has("balance") and every name, figure in @filed {
+    Line.from_name(name) is some(line) and worked.get(line) == figure
+  }
+}
+
 pub fn parse(bytes: [u8]) -> Case {
+  claim if succeeds {
+    json.decode_strict<CaseFile>(bytes) returns file
+      and result.taxpayer == file.taxpayer
+      and file.describes(result.filed)
+  }
+
   file = json.decode_strict<CaseFile>(bytes) catch e {
     // The error's own text hides the names of the filed lines.
     fail InvalidCase { message: if e.path.is_empty() { "{e}" } else { "{e.path}: {e.reason}" } }
@@ -44,8 +79,20 @@ pub fn parse(bytes: [u8]) -> Case {
 }
 
 fn FiledYear.to_year(self) -> Year {
+  claim if succeeds { @gives_entries(result) }
+
   var entries = sheet.blank()
   for name, figure in @filed {
+    invariant every done: Line {
+      if done.is_entry() {
+        entries.get(done) == if _rest.has(done.name) { 0 } else { @filed.get(done.name) else 0 }
+      }
+    }
+
+    invariant every done: Line {
+      if done.is_entry() { done.accepts(entries.get(done)) }
+    }
+
     line = @line_named(name)
     if not line.is_entry() { continue }
     if not line.accepts(figure) { fail @invalid("{name} must be {line.range_text()}") }
@@ -57,6 +104,9 @@ fn FiledYear.to_year(self) -> Year {
 
 // If a filed figure didn't follow from the entries, restoring them would leave a difference.
 fn FiledYear.check_against(self, worked: Returns, year: Size) {
+  require year < worked.years.size
+  claim succeeds == @agrees_with(worked.years[year].sheet)
+
   if not @filed.has("balance") { fail @invalid("the filed balance is missing") }
   for name, figure in @filed {
     expected = worked.get(Place { year, line: @line_named(name) })
@@ -67,6 +117,10 @@ fn FiledYear.check_against(self, worked: Returns, year: Size) {
 }
 
 fn FiledYear.line_named(self, name: Str) -> Line {
+  claim if succeeds {
+    every line: Line { (line.name == name) == (line == result) }
+  }
+
   Line.from_name(name) else fail @invalid("there's no line named {json.quote(name)}")
 }
 

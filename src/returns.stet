@@ -31,6 +31,8 @@ pub fn Returns.new(
   opening_rental_loss: Amount,
   take years: List<Year>,
 ) -> Returns {
+  claim result.opening.get(:loss_carried) == opening_loss
+  claim result.opening.get(:rental_loss_carried) == opening_rental_loss
   claim same_rules(result.years, old years)
   claim every year in 0..result.years.size {
     same_entries(result.years[year].sheet, (old years)[year].sheet)
