@@ -100,6 +100,8 @@ pub fn Amendment.changes(self) -> List<Place> {
     result.has(place) == (place.year < @year_count() and @has_changed(place))
   }
 
+  claim returns.is_in_order(result)
+
   var changed = List<Place>()
   for year in 0..@year_count() {
     for line in Line.all {

@@ -1,9 +1,10 @@
 // Cases for tests to generate, and a plain model of the worksheets, which works in whole cents and
 // calls none of the program's arithmetic.
+import ./amendment { Amendment }
 import ./fixtures { Cents }
 import ./lines { Line }
 import ./money { Money, Rounding }
-import ./returns { Returns, Year, YearNumber }
+import ./returns { Place, Returns, Year, YearNumber }
 import ./rules { Abatement, Band, EarnerCredit, FamilyCredit, Rules }
 import ./sheet
 
@@ -18,6 +19,26 @@ pub fn DrawnCase.filed(self) -> Returns {
   var years = List<Year>()
   for index, year in @years { years.push(year.to_year(2021 + index)) }
   Returns(Money.units(@opening_loss), Money.units(@opening_rental_loss), years)
+}
+
+// Its numbers choose among the case's years and the entries, so that none is wasted.
+pub data DrawnCorrection { year: u8, entry: u8, cents: Cents }
+
+pub fn DrawnCase.amended(self, corrections: [DrawnCorrection]) -> Amendment {
+  entries = Line.all.filter(line => line.is_entry())
+  var corrected = Amendment(@filed())
+  for correction in corrections {
+    line = entries[Int(correction.entry) % entries.size]
+    amount = if line.kind is :count {
+      Money(correction.cents % 5)
+    } else {
+      Money.units(correction.cents)
+    }
+
+    corrected.correct(Place { year: Int(correction.year) % @years.size, line }, amount)
+  }
+
+  corrected
 }
 
 pub data DrawnYear {

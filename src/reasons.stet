@@ -1,7 +1,29 @@
 // Traces each difference back to the corrections that it came from.
 import ./amendment { Amendment }
 import ./formulas { agree_on_inputs, formula_for, is_worked_out }
-import ./returns { Place, is_calculated, sheet_before }
+import ./returns { Place, is_calculated, is_in_order, sheet_before }
+
+// Both lines have changed, and the effect's formula reads the cause.
+pub spec fn is_cause(amended: Amendment, cause: Place, effect: Place) -> Bool {
+  opaque
+  if max(cause.year, effect.year) >= amended.year_count() { return false }
+  formula = formula_for(effect.line, amended.filed.years[effect.year].rules)
+  is_input = if formula is :brought_forward(carried) {
+    cause.year + 1 == effect.year and cause.line == carried
+  } else {
+    cause.year == effect.year and formula.reads(cause.line)
+  }
+
+  is_input and amended.has_changed(cause) and amended.has_changed(effect)
+}
+
+pub spec fn has_every_cause(amended: Amendment, steps: [Place]) -> Bool {
+  every step in steps {
+    every cause: Place {
+      if is_cause(amended, cause, step) { steps.has(cause) }
+    }
+  }
+}
 
 // Returns the changed lines that this changed line is worked out from. A correction has none.
 pub fn causes(amended: Amendment, place: Place) -> List<Place> {
@@ -11,6 +33,9 @@ pub fn causes(amended: Amendment, place: Place) -> List<Place> {
   // so following them always ends at a correction.
   claim result.is_empty() == (place.line.is_entry() or not amended.has_changed(place))
   claim every cause in result { cause.is_before(place) and amended.has_changed(cause) }
+
+  // They're all of the line's own inputs that changed, and nothing else.
+  claim every cause: Place { result.has(cause) == is_cause(amended, cause, place) }
 
   if not amended.has_changed(place) { return [] }
   formula = formula_for(place.line, amended.revised.years[place.year].rules)
@@ -26,17 +51,63 @@ pub fn causes(amended: Amendment, place: Place) -> List<Place> {
 
 // Returns every change that leads to this one, from the first correction to the line itself.
 pub fn chain(amended: Amendment, place: Place) -> List<Place> {
+  require place.year < amended.year_count()
+
+  // No step is missing, and each leads on toward the line.
+  claim result.has(place) and is_in_order(result)
+  claim has_every_cause(amended, result)
+  claim every step in result {
+    step == place or any effect in result { is_cause(amended, step, effect) }
+  }
+
   var found = Set.of([place]), waiting: List<Place> = [place]
+
+  // For each step that's found, this has the later one that it was found from.
+  spec var leads_to = SpecMap<Place, Place>()
   while waiting.pop() is some(effect) {
+    invariant found.has(place) and every step in waiting { found.has(step) }
+    invariant every step in found { waiting.has(step) or has_causes_of(amended, step, found) }
+    invariant every step in found {
+      step == place or leads_on(amended, step, leads_to.get(step), found)
+    }
+
     for cause in causes(amended, effect) {
+      invariant found.has(effect)
+      invariant every step in found {
+        step == effect or waiting.has(step) or has_causes_of(amended, step, found)
+      }
+
+      invariant every step in found {
+        step == place or leads_on(amended, step, leads_to.get(step), found)
+      }
+
+      prove is_cause(amended, cause, effect)
       if not found.has(cause) {
         found.add(cause)
         waiting.push(cause)
+        spec leads_to = leads_to.with_entry(cause, effect)
       }
     }
   }
 
-  found.keys().sorted_by(step => (step.year, Int(step.line)))
+  in_order(found)
+}
+
+spec fn has_causes_of(amended: Amendment, step: Place, found: Set<Place>) -> Bool {
+  every cause: Place {
+    if is_cause(amended, cause, step) { found.has(cause) }
+  }
+}
+
+spec fn leads_on(amended: Amendment, step: Place, next: Place?, found: Set<Place>) -> Bool {
+  next is some(effect) and found.has(effect) and is_cause(amended, step, effect)
+}
+
+fn in_order(places: Set<Place>) -> List<Place> {
+  claim is_in_order(result)
+  claim every place: Place { result.has(place) == places.has(place) }
+
+  places.keys().sorted_by(place => (place.year, Int(place.line)))
 }
 
 proof fn a_change_needs_a_changed_input(amended: Amendment, place: Place) {

@@ -1,4 +1,5 @@
 import ./fixtures { Slip, at, sample, sample_after }
+import ./model { DrawnCase, DrawnCorrection }
 
 test "a chain runs from the correction, through the carried loss, to a later year's tax" {
   var amended = sample()
@@ -30,5 +31,23 @@ test "every chain starts at a correction, and has only changed lines" (slips: Li
     steps = chain(amended, place)
     expect steps[0].line.is_entry() and steps.last() == place
     expect steps.all(step => amended.has_changed(step))
+  }
+}
+
+test "a chain has just the changes that lead to its line, each once" (
+  drawn: DrawnCase,
+  corrections: List<DrawnCorrection>,
+) {
+  amended = drawn.amended(corrections)
+  changes = amended.changes()
+  for place in changes {
+    var expected = List<Place>(), wanted = Set.of([place])
+    for step in reverse changes {
+      if not wanted.has(step) { continue }
+      expected.insert(0, step)
+      wanted.extend(causes(amended, step))
+    }
+
+    expect chain(amended, place) == expected
   }
 }

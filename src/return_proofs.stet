@@ -1,6 +1,13 @@
 // What holds of every run of years.
 part of returns
 
+// The places are in the order in which they're worked out, and none is there twice.
+pub spec fn is_in_order(places: [Place]) -> Bool {
+  every later in 0..places.size {
+    every earlier in 0..later { places[earlier].is_before(places[later]) }
+  }
+}
+
 pub spec fn sheet_before(years: [Year], year: Int, opening: Sheet) -> Sheet {
   if 0 < year <= years.size { years[year - 1].sheet } else { opening }
 }

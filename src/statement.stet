@@ -31,8 +31,11 @@ pub fn write(taxpayer: Str, amended: Amendment) -> Text {
   page + steps(amended, changes)
 }
 
-// Explains these changes in turn. The list has to include each one's causes, as a chain does.
+// Explains these changes in turn.
 pub fn steps(amended: Amendment, changes: [Place]) -> Text {
+  // A step cites its causes by their numbers, so they have to be there before it.
+  proved require reasons.has_every_cause(amended, changes) and returns.is_in_order(changes)
+
   var page = "", numbers = Map<Place, Int>()
   for index, place in changes {
     if index == 0 or changes[index - 1].year != place.year {
