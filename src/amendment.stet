@@ -119,9 +119,20 @@ pub fn Amendment.total_difference(self) -> Money {
   total
 }
 
+pub spec fn Amendment.has_figure(self, year: Size, line: Line) -> Bool {
+  year < @year_count()
+    and (@filed.years[year].sheet.get(line) != 0 or @revised.years[year].sheet.get(line) != 0)
+}
+
+pub spec fn Amendment.has_figures_in(self, year: Size, schedule: Schedule) -> Bool {
+  any line: Line { line.schedule == schedule and @has_figure(year, line) }
+}
+
 // A schedule that was filed stays on the form even if it's emptied, to show its differences.
 pub fn Amendment.needs(self, year: Size, schedule: Schedule) -> Bool {
   require year < @year_count()
+  claim never panics
+  claim result == (not schedule.is_optional or @has_figures_in(year, schedule))
   claim result or every line: Line {
     if line.schedule == schedule {
       @filed.get(Place { year, line }) == 0 and @revised.get(Place { year, line }) == 0

@@ -43,6 +43,24 @@ pub data App {
 }
 
 pub fn App.visible_lines(self) -> List<Line> {
+  require @year < @amendment.year_count()
+
+  // No figure counts from a line that she can't see.
+  claim every line: Line {
+    if @amendment.has_figure(@year, line) { result.has(line) }
+  }
+
+  // A schedule is shown whole, and only if it's always there, has a figure or was asked for.
+  claim every line: Line {
+    is_used = @amendment.has_figures_in(@year, line.schedule)
+    result.has(line) == (not line.schedule.is_optional or is_used or @shows_all_schedules)
+  }
+
+  prove every line: Line { Line.all[Int(line)] == line and Line.all.has(line) }
+  prove every line: Line {
+    if @amendment.has_figure(@year, line) { @amendment.needs(@year, line.schedule) }
+  }
+
   Line.all.filter(line => @shows_all_schedules or @amendment.needs(@year, line.schedule))
 }
 

@@ -1,6 +1,8 @@
 // A Session runs the view with no terminal.
 import ./fixtures { at, returns_of, sample }
 import ./amendment { Amendment }
+import ./lines { Line }
+import ./model { DrawnCase, DrawnCorrection }
 
 const down = "\x1b[B"
 const right = "\x1b[C"
@@ -176,4 +178,35 @@ test "no keys, on any screen, crash the form or change what was filed" (
   }
 
   expect counter.app.amendment.filed == sample().filed
+}
+
+test "every figure that counts is drawn on its own row" (
+  drawn: DrawnCase,
+  corrections: List<DrawnCorrection>,
+) {
+  amended = drawn.amended(corrections)
+  var counter = Counter(amended, (80, 66))
+  for year in 0..drawn.years.size {
+    screen = counter.press(if year == 0 { "" } else { right })
+    rows = screen.lines().map(row => row.trim_prefix("▸ "))
+    for line in Line.all {
+      filed = amended.filed.years[year].sheet.get(line)
+      revised = amended.revised.years[year].sheet.get(line)
+      if filed == 0 and revised == 0 { continue }
+      var row = "{line.title} {line.format(filed)} {line.format(revised)}"
+      if revised > filed { row += " +{line.format(revised - filed)}" }
+      if revised < filed { row += " -{line.format(filed - revised)}" }
+      expect rows.has(row)
+    }
+  }
+}
+
+test "on a small screen, she can scroll to every line" {
+  var counter = Counter()
+  var screen = counter.press("a")
+  for line in Line.all {
+    figure = line.format(sample().filed.get(at(2021, line)))
+    expect counter.app.cursor().line == line and screen.contains("{line.title} {figure} {figure}")
+    screen = counter.press(down)
+  }
 }
