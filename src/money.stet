@@ -58,10 +58,4 @@ pub fn format_change(change: Money) -> Text {
   if change > 0 { "+{format(change)}" } else { format(change) }
 }
 
-// Says what a change in the balance means for the taxpayer.
-pub fn format_outcome(change: Money) -> Text {
-  if change == 0 { return "No change to pay" }
-  "${format(change.abs())} {if change > 0 { "more" } else { "less" }} to pay"
-}
-
 pub fn format_percent(percent: Percent) -> Text { "{percent.text().without_trailing_zeros()}%" }

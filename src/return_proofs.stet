@@ -17,6 +17,12 @@ pub spec fn is_calculated(years: [Year], year: Int, opening: Sheet) -> Bool {
     and follows_rules(years[year].sheet, years[year].rules, sheet_before(years, year, opening))
 }
 
+// The balances of the first `count` years, in cents.
+pub spec fn Returns.owed(self, count: Int) -> Int {
+  if count <= 0 or count > @years.size { return 0 }
+  @owed(count - 1) + @years[count - 1].sheet.get(:balance).units
+}
+
 pub spec fn same_rules(a: [Year], b: [Year]) -> Bool {
   a.size == b.size and every year in 0..a.size {
     a[year].number == b[year].number and a[year].rules == b[year].rules

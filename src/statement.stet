@@ -4,9 +4,10 @@ import unicode
 import unicode/wrapping
 import ./amendment { Amendment }
 import ./lines { Line, Schedule }
-import ./money { Money }
+import ./money
 import ./reasons
 import ./returns { Place }
+import ./summary
 import ./wording
 
 const page_width = 78
@@ -15,8 +16,10 @@ const caption_width = 13
 pub fn write(taxpayer: Str, amended: Amendment) -> Text {
   var page = "AMENDMENT STATEMENT\nfor {printf.replace_control_chars(taxpayer)}\n\n"
   page += balances(amended)
-  page += "\n{money.format_outcome(amended.total_difference())}. A negative balance is a refund.\n"
-  page += losses_left(amended)
+  page += "\n{amended.outcome()}. A negative balance is a refund.\n"
+  for place in summary.losses_left(amended) {
+    page += "{amended.name(place)}: {movement(amended, place)}\n"
+  }
 
   changes = amended.changes()
   if changes.is_empty() { return page + "\nEvery line is as it was filed.\n" }
@@ -56,39 +59,17 @@ pub fn steps(amended: Amendment, changes: [Place]) -> Text {
 
 fn balances(amended: Amendment) -> Text {
   var rows: List<List<Text>> = [["Balance to pay", "Filed", "Revised", "Change"]]
-  var filed: Money = 0, revised: Money = 0
-  for year in 0..amended.year_count() {
-    place = Place { year, line: :balance }
-    rows.push(
-      balance_row(
-        "{amended.year_number(year)}",
-        amended.filed.get(place),
-        amended.revised.get(place),
-      )
-    )
-    filed += amended.filed.get(place)
-    revised += amended.revised.get(place)
+  for row in summary.balances(amended) {
+    title = if row.year_number is some(number) { "{number}" } else { "All years" }
+    rows.push([
+      title,
+      money.format(row.filed),
+      money.format(row.revised),
+      money.format_change(row.change),
+    ])
   }
 
-  rows.push(balance_row("All years", filed, revised))
   unicode.format_table(rows, [:left, :right, :right, :right])
-}
-
-fn balance_row(title: Str, filed: Money, revised: Money) -> List<Text> {
-  [title, money.format(filed), money.format(revised), money.format_change(revised - filed)]
-}
-
-// A change in the losses that are left isn't in any balance yet, but will be in a later return's.
-fn losses_left(amended: Amendment) -> Text {
-  var text = ""
-  for line in [Line.loss_carried, Line.rental_loss_carried] {
-    place = Place { year: amended.year_count() - 1, line }
-    if amended.has_changed(place) {
-      text += "{amended.name(place)}: {movement(amended, place)}\n"
-    }
-  }
-
-  text
 }
 
 fn year_heading(amended: Amendment, year: Size) -> Text {

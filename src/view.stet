@@ -4,7 +4,6 @@ import extra/tui { Style }
 import ./app { App, Page }
 import ./dialogs
 import ./form
-import ./money
 import ./reader
 import ./why_panel
 
@@ -59,7 +58,7 @@ fn footer(app: App, keys: Str) {
 fn title_bar(app: App) {
   ui.row(style: Style { reverse: true, bold: true }, () => {
     ui.label(" Amendment for {app.taxpayer}", width: :fill)
-    ui.label(" {money.format_outcome(app.amendment.total_difference())} ")
+    ui.label(" {app.amendment.outcome()} ")
   })
 }
 
