@@ -141,3 +141,14 @@ pub fn model_balance(year: DrawnYear, edit loss: Int, edit rental_loss: Int) -> 
   paid = year.entry(:tax_withheld) + year.entry(:provisional_tax) - year.entry(:family_received)
   tax - max(family, 0) - earner.clamp(0, tax) - gifts - paid
 }
+
+// Writes an amount as the program should, without its formatting.
+pub fn model_text(cents: Int) -> Text {
+  var text = ".{(cents.abs() % 100).zero_pad(2)}", dollars = cents.abs() / 100
+  while dollars >= 1_000 {
+    text = ",{(dollars % 1_000).zero_pad(3)}{text}"
+    dollars /= 1_000
+  }
+
+  "{if cents < 0 { "-" } else { "" }}{dollars}{text}"
+}

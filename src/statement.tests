@@ -1,4 +1,5 @@
 import ./fixtures { Slip, at, sample, sample_after, sheet_of, usual_rules }
+import ./model { DrawnCase, DrawnCorrection, model_text }
 import ./returns { Returns, Year }
 import ./rules { Abatement, Band, FamilyCredit, Rules }
 
@@ -127,4 +128,145 @@ test "the largest income, rates and credits don't overflow" {
 
   // The tax is 499,999,999, on whole dollars. The credits are 99 − 5 + 1 times the largest amount.
   expect write("Mere", amended).contains("$9,000,000,000.05 less to pay")
+}
+
+// The rest of this file reads a statement back, as the taxpayer would.
+
+fn cents(run: Returns, place: Place) -> Int { run.years[place.year].sheet.get(place.line).units }
+
+fn shown(line: Line, figure: Int) -> Text {
+  if line is :children { "{figure / 100}" } else { model_text(figure) }
+}
+
+fn signed(line: Line, change: Int) -> Text {
+  if change > 0 { "+{shown(line, change)}" } else { shown(line, change) }
+}
+
+fn expected_movement(amended: Amendment, place: Place) -> Text {
+  line = place.line
+  (filed, revised) = (cents(amended.filed, place), cents(amended.revised, place))
+  "{shown(line, filed)} → {shown(line, revised)} ({signed(line, revised - filed)})"
+}
+
+fn expected_balances(filed: Int, revised: Int) -> Text {
+  "{model_text(filed)} {model_text(revised)} {signed(:balance, revised - filed)}"
+}
+
+test "the top of a statement has every balance, the total and the losses left" (
+  drawn: DrawnCase,
+  corrections: List<DrawnCorrection>,
+) {
+  amended = drawn.amended(corrections)
+  paragraphs = write("Mere", amended).split_text("\n\n").list()
+
+  var rows: List<Text> = ["Balance to pay Filed Revised Change"], all_filed = 0, all_revised = 0
+  for year in 0..drawn.years.size {
+    filed = cents(amended.filed, Place { year, line: :balance })
+    revised = cents(amended.revised, Place { year, line: :balance })
+    rows.push("{2021 + year} {expected_balances(filed, revised)}")
+    all_filed += filed
+    all_revised += revised
+  }
+
+  rows.push("All years {expected_balances(all_filed, all_revised)}")
+  expect paragraphs[1].lines().map(row => row.words().list().join(" ")) == rows
+
+  var outcome = "No change to pay"
+  if all_revised > all_filed {
+    outcome = "${model_text(all_revised - all_filed)} more to pay"
+  }
+
+  if all_revised < all_filed {
+    outcome = "${model_text(all_filed - all_revised)} less to pay"
+  }
+
+  var below: List<Text> = ["{outcome}. A negative balance is a refund."]
+  last = 2020 + drawn.years.size
+  for place in [at(last, :loss_carried), at(last, :rental_loss_carried)] {
+    if cents(amended.filed, place) == cents(amended.revised, place) { continue }
+    below.push("{place.line.title}, {last}: {expected_movement(amended, place)}")
+  }
+
+  expect paragraphs[2] == below.join("\n")
+}
+
+// `items` has each caption, such as "Because", with what follows it.
+data PrintedStep { place: Place, movement: Text, items: List<(Text, Text)> }
+
+// Step [n] is at index n - 1, and belongs to the year whose heading it's under.
+fn read_steps(page: Str) -> List<PrintedStep> {
+  unwrapped = page.replace("\n" + " ".repeat(caption_width), " ")
+  var printed = List<PrintedStep>(), year_number: Int? = none
+  for row in unwrapped.lines() {
+    if row.strip_prefix("Year to 31 March ") is some(digits) { year_number = digits.to_int() }
+    number = year_number else continue
+    if row.starts_with("[") {
+      step = row.strip_prefix("[{printed.size + 1}] ") else panic("misnumbered: {row}")
+      (title, some(figures)) = step.cut_text(": ") else panic("no figures: {row}")
+      line = Line.all.first_where(line => line.title == title) else panic("no such line: {row}")
+      printed.push(PrintedStep { place: at(number, line), movement: figures, items: [] })
+    } else if row.starts_with(" ") {
+      printed[printed.size - 1].items.push((row[..caption_width].trim(), row[caption_width..]))
+    }
+  }
+
+  printed
+}
+
+fn expect_steps(page: Str, amended: Amendment, places: [Place]) {
+  printed = read_steps(page)
+  expect printed.map(step => step.place) == places
+  for step in printed {
+    expect step.movement == expected_movement(amended, step.place)
+    expect step.items == expected_items(amended, step.place, printed)
+  }
+}
+
+fn expected_items(amended: Amendment, place: Place, printed: [PrintedStep]) -> List<(Text, Text)> {
+  if place.line.is_entry() { return [("Because", "It was corrected")] }
+
+  var items = List<(Text, Text)>()
+  for cause in reasons.causes(amended, place) {
+    index = printed.find_where(step => step.place == cause) else panic("a cause isn't printed")
+    change = cents(amended.revised, cause) - cents(amended.filed, cause)
+    var reason = "[{index + 1}] {cause.line.title}"
+    if cause.year != place.year { reason += " from {2021 + cause.year}" }
+    reason += " {if change < 0 { "fell" } else { "rose" }} by {shown(cause.line, change.abs())}"
+    items.push((if items.is_empty() { "Because" } else { "and" }, reason))
+  }
+
+  items.push(("Rule", wording.rule(amended.filed, place)))
+  items.push(("Filed", wording.working(amended.filed, place)))
+  items.push(("Revised", wording.working(amended.revised, place)))
+  items
+}
+
+test "each [n] in a statement names the right step" (
+  drawn: DrawnCase,
+  corrections: List<DrawnCorrection>,
+) {
+  amended = drawn.amended(corrections)
+  page = write("Mere", amended)
+  expect_steps(page, amended, amended.changes())
+
+  var corrected = ""
+  for index, step in read_steps(page) {
+    if not step.place.line.is_entry() { continue }
+    corrected += "[{index + 1}] {step.place.line.title}, {2021 + step.place.year}: {step.movement}\n"
+  }
+
+  expect page.contains("What was corrected\n==================\n{corrected}\nYear to")
+    == (amended.revised != amended.filed)
+}
+
+test "each [n] in one line's chain names the right step" (
+  drawn: DrawnCase,
+  corrections: List<DrawnCorrection>,
+  choice: u8,
+) {
+  amended = drawn.amended(corrections)
+  changes = amended.changes().reversed()
+  if changes.is_empty() { return }
+  chain = reasons.chain(amended, changes[Int(choice) % changes.size])
+  expect_steps(steps(amended, chain), amended, chain)
 }

@@ -210,3 +210,15 @@ test "on a small screen, she can scroll to every line" {
     screen = counter.press(down)
   }
 }
+
+test "the title bar has the total over all the years, however long the name" (
+  drawn: DrawnCase,
+  corrections: List<DrawnCorrection>,
+) {
+  amended = drawn.amended(corrections)
+  var counter = Counter(amended)
+  counter.app.taxpayer = "Mere ".repeat(30)
+  for keys in ["", right, "s"] {
+    expect counter.press(keys).lines()[0].ends_with(" {amended.outcome()}")
+  }
+}
