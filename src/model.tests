@@ -93,7 +93,7 @@ pub fn DrawnYear.to_year(self, number: YearNumber) -> Year {
 }
 
 // Takes cents times hundredths of a percent, and returns cents.
-fn model_round(product: Int, rounding: Rounding) -> Int {
+pub fn model_round(product: Int, rounding: Rounding) -> Int {
   match rounding {
     :cents_down => product / 10_000
     :nearest_cent => product / 10_000 + if product % 10_000 >= 5_000 { 1 } else { 0 }

@@ -3,6 +3,8 @@ import ./fixtures { at, returns_of, sample }
 import ./amendment { Amendment }
 import ./lines { Line }
 import ./model { DrawnCase, DrawnCorrection }
+import ./reasons
+import ./wording
 
 const down = "\x1b[B"
 const right = "\x1b[C"
@@ -220,5 +222,26 @@ test "the title bar has the total over all the years, however long the name" (
   counter.app.taxpayer = "Mere ".repeat(30)
   for keys in ["", right, "s"] {
     expect counter.press(keys).lines()[0].ends_with(" {amended.outcome()}")
+  }
+}
+
+test "the panel has each changed line's own rule, workings, causes and corrections" {
+  var amended = sample()
+  amended.correct(at(2022, :interest), 9_000)
+  amended.correct(at(2023, :children), 1)
+  amended.correct(at(2023, :mortgage_interest), 400)
+
+  // The screen is wide enough that nothing wraps.
+  var counter = Counter(amended, (260, 16))
+  for place in amended.changes() {
+    screen = counter.press("n")
+    if place.line.is_entry() { continue }
+    causes = reasons.causes(amended, place).map(cause => amended.describe_change(cause, place.year))
+    entries = reasons.chain(amended, place).filter(step => step.line.is_entry())
+    expect screen.contains("Rule {wording.rule(amended.filed, place)} │")
+    expect screen.contains("Filed {wording.working(amended.filed, place)} │")
+    expect screen.contains("Revised {wording.working(amended.revised, place)} │")
+    expect screen.contains("Because {causes.join("; ")} │")
+    expect screen.contains("From {entries.map(entry => amended.name(entry)).join("; ")} │")
   }
 }
