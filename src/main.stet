@@ -16,6 +16,11 @@ import ./view
 // No file is ever replaced, changed or removed, so the filed figures are safe on disk too.
 claim never uses files except [files.read, io.make_folders, io.save_new]
 
+// An amendment keeps its filed figures, and no key can swap it for one that has others.
+claim before Amendment.new(filed) {
+  any case_file.parse(_) returned loaded { filed == loaded.filed }
+}
+
 // Amends a tax return, and the years after it.
 data Options {
   case: cli.File,  // the filed returns, as JSON
@@ -28,6 +33,9 @@ Options is cli.Cli { case as "CASE", out as "--out FOLDER" }
 const time_to_stop = 5s
 
 fn save(edit app: App, folder: Path) {
+  // Corrections only count as saved once their statement's file has been written.
+  claim before App.mark_saved(_, _) { io.save_new returned _ }
+
   file = archive.save_statement(folder, app.statement_text()) catch e {
     return app.mark_not_saved("{e.unquoted()}")
   }

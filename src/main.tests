@@ -3,7 +3,8 @@ import sockets { FakeSignals }
 import system { FakeDisk, FakeEnv, FakeLog, FakeStdin, FakeStdout }
 import unix { FakeTerminal }
 import extra/tui
-import ./fixtures { sample_json }
+import ./fixtures { at, sample, sample_json }
+import ./statement
 
 fn disk_with_case() -> FakeDisk {
   var disk = FakeDisk.new()
@@ -92,4 +93,23 @@ test "a save that fails is reported, and the corrections still count as unsaved"
   Stdin.after(3s, "y")
   expect main() == 0 and not io.exists("statements/amendment-1.txt")
   expect was_on_screen("Not saved") and was_on_screen("Quit without saving?")
+}
+
+test "the README's example saves the whole statement for what she typed" {
+  run_as_written()
+  Stdin.after(1s, "\x1b[C" + "\x1b[B".repeat(3) + "18000\r14000\rs\rqq")
+  expect main() == 0
+
+  var amended = sample()
+  amended.correct(at(2022, :rents), 18_000)
+  amended.correct(at(2022, :rental_expenses), 14_000)
+  saved = io.read_text("statements/amendment-1.txt")
+  expect saved == statement.write("Mere Tūhoro (made up)", amended)
+  expect saved.contains("$700.00 more to pay")
+}
+
+test "a wrong command line exits with 2" {
+  run_as_written()
+  Env.arguments = []
+  expect main() == 2
 }
