@@ -270,3 +270,25 @@ test "each [n] in one line's chain names the right step" (
   chain = reasons.chain(amended, changes[Int(choice) % changes.size])
   expect_steps(steps(amended, chain), amended, chain)
 }
+
+test "each year's heading names just the optional schedules that had no figures until now" (
+  drawn: DrawnCase,
+  corrections: List<DrawnCorrection>,
+) {
+  amended = drawn.amended(corrections)
+  page = write("Mere", amended)
+  for year in 0..drawn.years.size {
+    var expected = "Year to 31 March {2021 + year}\n=====================\n"
+    for schedule in Schedule.all {
+      places = Line.all.filter(line => line.schedule == schedule).map(line => Place { year, line })
+      was_empty = places.all(place => cents(amended.filed, place) == 0)
+      is_empty = places.all(place => cents(amended.revised, place) == 0)
+      if schedule.is_optional and was_empty and not is_empty {
+        expected += "Newly needed: {schedule.title}\n"
+      }
+    }
+
+    expect page.contains("{expected}\n[")
+      == (amended.revised.years[year] != amended.filed.years[year])
+  }
+}

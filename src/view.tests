@@ -245,3 +245,35 @@ test "the panel has each changed line's own rule, workings, causes and correctio
     expect screen.contains("From {entries.map(entry => amended.name(entry)).join("; ")} │")
   }
 }
+
+test "each schedule is announced when an entry opens it, and she's led to what it asks for" {
+  (line, figure, opened, next) = each(
+    (Line.sales, "1", "Business schedule 2021", Line.purchases),
+    (Line.rents, "1", "Rental schedule 2021", Line.rental_expenses),
+    (Line.other_expenses, "1", "Loss schedule 2021, 2022", Line.other_expenses),
+    (Line.children, "1", "Family credit schedule 2021", Line.family_received),
+    (Line.salary, "24000", "Earner credit schedule 2021", Line.salary),
+  )
+  var counter = Counter(Amendment(returns_of([[], []])))
+  counter.app.line = line
+  expect counter.press("{figure}\r").contains("\nOpened: {opened}\n")
+  expect counter.app.cursor() == at(2021, next)
+}
+
+test "one entry can open several schedules" {
+  var counter = Counter(Amendment(returns_of([[(:donations, 30)]])))
+  expect counter.press("24000\r")
+    .contains("Opened: Earner credit schedule 2021; Donation credit schedule 2021")
+}
+
+test "she stays where she is if she opens a schedule by typing in it" {
+  var counter = Counter()
+  expect counter.press("a\t\t" + down + "100\r").contains("Opened: Rental schedule 2021")
+  expect counter.press("a").contains("Mortgage interest 0.00 100.00 +100.00")
+  expect counter.app.cursor() == at(2021, :mortgage_interest)
+}
+
+test "the correction box has the filed figure and the current one" {
+  var counter = Counter()
+  expect counter.press("12\r\r").contains("Filed 9,200.00, now 12.00")
+}
