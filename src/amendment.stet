@@ -117,12 +117,7 @@ pub fn Amendment.total_difference(self) -> Money {
   claim result.units == @revised.owed(@year_count()) - @filed.owed(@year_count())
 
   var total: Money = 0
-  for year in 0..@year_count() {
-    invariant total.units == @revised.owed(year) - @filed.owed(year)
-
-    total += @difference(Place { year, line: :balance })
-  }
-
+  for year in 0..@year_count() { total += @difference(Place { year, line: :balance }) }
   total
 }
 

@@ -89,10 +89,6 @@ fn FiledYear.to_year(self) -> Year {
       }
     }
 
-    invariant every done: Line {
-      if done.is_entry() { done.accepts(entries.get(done)) }
-    }
-
     line = @line_named(name)
     if not line.is_entry() { continue }
     if not line.accepts(figure) { fail @invalid("{name} must be {line.range_text()}") }

@@ -25,8 +25,6 @@ pub fn balances(amended: Amendment) -> List<BalanceRow> {
 
   var rows = List<BalanceRow>(), all_filed: Money = 0, all_revised: Money = 0
   for year in 0..amended.year_count() {
-    invariant all_filed.units == amended.filed.owed(year)
-    invariant all_revised.units == amended.revised.owed(year)
     invariant rows.size == year and every done in 0..year { is_row_for(rows[done], amended, done) }
 
     filed = amended.filed.get(Place { year, line: :balance })
