@@ -26,16 +26,25 @@ Start from [cases/mere.json](cases/mere.json). It has a `taxpayer` and consecuti
 - `filed`, with figures under their names in [src/lines.stet](src/lines.stet). An entry that's left out is 0. `balance` is required, and it and any other calculated lines have to match the rules.
 
 ## What's proved
-These hold for every case and any series of corrections.
-- Every calculated line, filed or revised, equals its formula under that year's own rates and rounding. That the formulas are the right ones is only tested, apart from the losses below.
-- A correction changes no filed figure, no other entry and no earlier year. The program never replaces or removes a file.
-- A carried loss is used only once. For ordinary and for ring-fenced losses, the amount used plus the amount still carried equals the opening loss plus the losses made, and what's carried is never negative.
-- Whenever the entries are back at what was filed, every difference is exactly zero.
-- The list of changes has every line that differs. Each calculated one has a cause, which changed too and comes earlier, so its reasons lead back to a correction.
-- A schedule that's left off as not needed has only zeros.
+These hold for every case and any series of corrections, in calls that return. Beside each is where its proof stops.
 
-## What's only tested
-The formulas are compared with hand-worked returns, and with a separate plain model on generated rules and corrections. Reading case files and typed amounts, gathering causes into a chain, the wording, the statement's text, the screen and saving are tested. So is the largest case, of 9,000 years. Overflow and indexes are checked as the program runs.
+| Proved | Only tested |
+|-|-|
+| A case that loads has the file's own taxpayer, years, rules, entries and opening losses. Its years are consecutive, each has a balance, and every figure that the file gives is the one that's worked out. | Reading the file and decoding its JSON, and that every case that adds up is accepted |
+| Every calculated line, filed or revised, equals its formula under that year's own rates and rounding. | That the formulas are the right ones, apart from the losses below |
+| The form's filed figures are always the ones that were loaded. A correction changes no other entry and no earlier year. | Turning what she types into a correction |
+| The program never replaces or removes a file. Saving reports success only after a file has been written. | What's in that file, and asking before she quits |
+| A carried loss is used only once. For ordinary and for ring-fenced losses, the amount used plus the amount still carried equals the opening loss plus the losses made, and what's carried is never negative. | How net income and rental profit are added up |
+| Whenever the entries are back at what was filed, every difference is exactly zero. | The keys that restore them |
+| The list of changes has just the lines that differ, in order and once each. Each calculated one has a cause. Its causes are exactly those inputs of its formula that changed, and they come earlier, so they lead back to a correction. | That the printed rule and working agree with the formula and the figure |
+| A line's chain has that line and just the changes that lead to it, in order and once each. In a chain or a statement, every step's causes are among the steps before it. | Printing the steps, and that each "[n]" names the right one |
+| The total to pay is all the revised balances less all the filed ones, and rightly says "more", "less" or "No change". The statement's table has each year's own balances and their change, and then their sums. Its losses left are just those carried out of the last year that changed. | Writing an amount in digits, and putting these in the title bar and on the page |
+| The form lists every line that has a filed or a revised figure other than 0, with the rest of its schedule. An optional schedule that has only zeros is listed only if she asks for them all. | Drawing the list and scrolling it, and announcing a new schedule |
+
+## How the rest is tested
+The formulas are compared with hand-worked returns, and with a separate plain model in src/model.tests, on generated rules and corrections. Generated cases are also written as files and loaded, drawn on the form, and printed as statements that are read back figure by figure. Each printed rule is read back into a formula, and each printed working is worked out again from its own numbers. The keys, the dialogs and saving have examples, and the largest case, of 9,000 years, runs through the built program.
+
+Overflow, indexes and the range of each entry are checked as the program runs.
 
 ## The source
 | In src/ | What it has |
@@ -43,7 +52,8 @@ The formulas are compared with hand-worked returns, and with a separate plain mo
 | money, rules, lines, sheet | Amounts and rounding, a year's rules, and the lines of its worksheets |
 | formulas, returns, amendment | Each line's formula, the linked years, and the filed and revised pair |
 | formula_proofs, return_proofs, loss_proofs | The proofs about those |
-| reasons, wording, statement | Why a line changed, and how that's written |
+| reasons, wording | Why a line changed, and its rule and working in words |
+| summary, statement | The figures at the top of the statement, and its text |
 | app, typed | The form's state, and what the officer can do |
 | view, form, why_panel, dialogs, reader | The screen and its keys |
 | main, case_file, archive | Starting, loading and saving |
