@@ -95,6 +95,18 @@ test "a save that fails is reported, and the corrections still count as unsaved"
   expect was_on_screen("Not saved") and was_on_screen("Quit without saving?")
 }
 
+test "with a long folder, she's still told the statement's name, or why it wasn't saved" {
+  run_as_written()
+  Env.arguments = [
+    "case.json", "--out", "inland-revenue/counter-3/amendment-statements/2027/january",
+  ]
+  has_room = each(true, false)
+  if not has_room { Fs.free_bytes = 0 }
+  Stdin.after(1s, "s\r")
+  Stdin.after(2s, "qq")
+  expect main() == 0 and was_on_screen(if has_room { "amendment-1.txt" } else { "is full" })
+}
+
 test "the README's example saves the whole statement for what she typed" {
   run_as_written()
   Stdin.after(1s, "\x1b[C" + "\x1b[B".repeat(3) + "18000\r14000\rs\rqq")

@@ -266,6 +266,12 @@ test "one entry can open several schedules" {
     .contains("Opened: Earner credit schedule 2021; Donation credit schedule 2021")
 }
 
+test "the last of three new schedules is announced too" {
+  var counter = Counter(Amendment(returns_of([[(:donations, 30)]])))
+  screen = counter.press(down.repeat(3) + "24000\r").replace("\n", " ")
+  expect screen.contains("Earner credit schedule 2021; Donation credit schedule 2021")
+}
+
 test "she stays where she is if she opens a schedule by typing in it" {
   var counter = Counter()
   expect counter.press("a\t\t" + down + "100\r").contains("Opened: Rental schedule 2021")
