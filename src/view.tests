@@ -1,8 +1,8 @@
 // A Session runs the view with no terminal.
-import ./fixtures { at, returns_of, sample }
+import ./fixtures { Cents, at, returns_of, sample }
 import ./amendment { Amendment }
 import ./lines { Line }
-import ./model { DrawnCase, DrawnCorrection }
+import ./model { DrawnCase, DrawnCorrection, model_text }
 import ./reasons
 import ./wording
 
@@ -282,4 +282,34 @@ test "she stays where she is if she opens a schedule by typing in it" {
 test "the correction box has the filed figure and the current one" {
   var counter = Counter()
   expect counter.press("12\r\r").contains("Filed 9,200.00, now 12.00")
+}
+
+// The rest of this file checks that nothing is lost on a standard terminal, of 80 by 24.
+
+// A text may be wrapped anywhere, so spaces and line ends are ignored.
+fn has_all_of(screen: Str, text: Str) -> Bool {
+  screen.words().list().join("").contains(text.words().list().join(""))
+}
+
+test "a save's notice is shown whole, however deep the folder" (depth: u8, is_saved: Bool) {
+  var counter = Counter()
+  _ = counter.press("s")
+  file = "folder/".repeat(depth % 60) + "amendment-1.txt"
+  if is_saved { counter.app.mark_saved(file) } else { counter.app.mark_not_saved("{file}: why") }
+  expect has_all_of(counter.press(""), counter.app.notice)
+}
+
+test "a correction's notice is shown whole, with her line, however many years it reaches" (
+  year_count: u8,
+  entries: List<(u8, Cents)>,
+) {
+  var counter = Counter(Amendment(returns_of(List.filled(Int(year_count) + 1, [(:donations, 30)]))))
+  amounts = Line.all.filter(line => line.kind is :amount)
+  _ = counter.press("a")
+  for (choice, cents) in entries.first_items(4) {
+    counter.app.line = amounts[Int(choice) % amounts.size]
+    screen = counter.press("{model_text(cents)}\r")
+    expect has_all_of(screen, counter.app.notice)
+    expect screen.contains("▸ {counter.app.cursor().line.title}")
+  }
 }
