@@ -6,6 +6,9 @@ import ./returns { Place }
 import ./statement
 import ./typed
 
+// With more years than this, a notice could push the form off the screen.
+const max_years_named = 5
+
 // A correction that's still being typed.
 pub data Draft { place: Place, figure: Text, note: Text, problem: Text = "" }
 
@@ -194,7 +197,7 @@ fn App.lead_to_new_schedules(edit self, before: Amendment) {
     }
 
     if numbers.is_empty() { continue }
-    opened.push("{schedule.title} {numbers.map(number => "{number}").join(", ")}")
+    opened.push("{schedule.title} {years_text(numbers)}")
   }
 
   if opened.is_empty() { return }
@@ -207,4 +210,12 @@ fn App.lead_to_new_schedules(edit self, before: Amendment) {
   })
 
   if entry is some(line) { @line = line }
+}
+
+fn years_text(numbers: [Int]) -> Text {
+  if numbers.size > max_years_named {
+    return "in {numbers.size.with_commas()} years from {numbers[0]}"
+  }
+
+  numbers.map(number => "{number}").join(", ")
 }

@@ -51,7 +51,7 @@ pub fn show(edit app: App, save: fn(edit App)) {
 
 fn footer(app: App, keys: Str) {
   color: tui.Color = if app.is_notice_a_failure { :red } else { :green }
-  ui.label(" {app.notice}", style: Style { color, bold: true })
+  ui.column(padding: (1, 0), () => ui.text(app.notice, style: Style { color, bold: true }))
   ui.label(" {keys}", style: Style { dim: true })
 }
 

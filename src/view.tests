@@ -272,6 +272,12 @@ test "the last of three new schedules is announced too" {
   expect screen.contains("Earner credit schedule 2021; Donation credit schedule 2021")
 }
 
+test "a schedule that opens in many years is announced with their count" {
+  (count, years) = each((5, "2021, 2022, 2023, 2024, 2025"), (6, "in 6 years from 2021"))
+  var counter = Counter(Amendment(returns_of(List.filled(count, []))))
+  expect counter.press(down.repeat(5) + "1\r").contains("\nOpened: Loss schedule {years}\n")
+}
+
 test "she stays where she is if she opens a schedule by typing in it" {
   var counter = Counter()
   expect counter.press("a\t\t" + down + "100\r").contains("Opened: Rental schedule 2021")
