@@ -319,3 +319,15 @@ test "a correction's notice is shown whole, with her line, however many years it
     expect screen.contains("▸ {counter.app.cursor().line.title}")
   }
 }
+
+// Returns the text inside the panel of reasons, whether it's beside the form or below it.
+fn panel_of(screen: Str) -> Text {
+  screen.lines().filter_map(row => row.split_text("│").get(1)).join(" ")
+}
+
+test "the panel has the third reason for a line" {
+  var counter = Counter()
+  panel = panel_of(counter.press(right.repeat(2) + "+1000\r{down}".repeat(3) + "nn"))
+  expect counter.app.cursor() == at(2023, :net_income)
+  expect has_all_of(panel, "Business profit rose by 1,000.00")
+}
