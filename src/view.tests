@@ -3,7 +3,9 @@ import ./fixtures { Cents, at, returns_of, sample }
 import ./amendment { Amendment }
 import ./lines { Line }
 import ./model { DrawnCase, DrawnCorrection, model_text }
+import ./money { Money }
 import ./reasons
+import ./returns { Place }
 import ./wording
 
 const down = "\x1b[B"
@@ -330,4 +332,47 @@ test "the panel has the third reason for a line" {
   panel = panel_of(counter.press(right.repeat(2) + "+1000\r{down}".repeat(3) + "nn"))
   expect counter.app.cursor() == at(2023, :net_income)
   expect has_all_of(panel, "Business profit rose by 1,000.00")
+}
+
+// Visits each calculated line that has changed in the last year, where the chains are longest.
+fn expect_whole_panels(amended: Amendment, size: (Int, Int)) {
+  var counter = Counter(amended, size)
+  counter.app.year = amended.year_count() - 1
+  for place in amended.changes() {
+    if place.year != counter.app.year or place.line.is_entry() { continue }
+    counter.app.line = place.line
+    screen = counter.press("")
+    panel = panel_of(screen)
+    expect not panel.contains("…") and screen.contains(amended.figure_texts(place).join(" "))
+    expect has_all_of(panel, wording.rule(amended.filed, place))
+    expect has_all_of(panel, wording.working(amended.filed, place))
+    expect has_all_of(panel, wording.working(amended.revised, place))
+    for cause in reasons.causes(amended, place) {
+      expect has_all_of(panel, amended.describe_change(cause, place.year))
+    }
+  }
+}
+
+test "the panel has all of a line's rule, workings and causes, and leaves its row in view" (
+  drawn: DrawnCase,
+  corrections: List<DrawnCorrection>,
+  is_wide: Bool,
+) {
+  expect_whole_panels(drawn.amended(corrections), (if is_wide { wide_screen } else { 80 }, 24))
+}
+
+test "the panel is whole even when every entry has been corrected" {
+  var amended = sample()
+  for year in 0..amended.year_count() {
+    for index, line in Line.all {
+      if line.is_entry() {
+        amended.correct(
+          Place { year, line },
+          if line.kind is :count { 9 } else { Money(900_000 - 20_000 * index) },
+        )
+      }
+    }
+  }
+
+  expect_whole_panels(amended, (each(80, wide_screen), 24))
 }
