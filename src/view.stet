@@ -10,6 +10,9 @@ import ./why_panel
 // On a screen this wide, the reasons go beside the form and not below it.
 const wide_screen = 130
 
+// Below the form, the reasons grow to fit, but leave it this many rows.
+const min_form_rows = 4
+
 // The form marks the selected line itself, since the list would mark its heading too.
 pub const theme = ui.Theme { selection: Style {}, inactive_selection: Style {} }
 
@@ -63,15 +66,15 @@ fn title_bar(app: App) {
 }
 
 fn form_and_reasons(edit app: App) {
-  ui.with_size((columns, _) => {
+  ui.with_size((columns, rows) => {
     if columns >= wide_screen {
       ui.row(height: :fill, () => {
         ui.column(width: :fixed(78), () => form.line_table(edit app))
-        why_panel.show(app.amendment, app.cursor(), :fill, :fill)
+        why_panel.show(app.amendment, app.cursor(), :fill)
       })
     } else {
       form.line_table(edit app)
-      why_panel.show(app.amendment, app.cursor(), :fill, :fixed(8))
+      why_panel.show(app.amendment, app.cursor(), :at_most(max(rows - min_form_rows, 0)))
     }
   })
 }

@@ -334,6 +334,18 @@ test "the panel has the third reason for a line" {
   expect has_all_of(panel, "Business profit rose by 1,000.00")
 }
 
+test "the panel names three of a line's corrections, and counts the others" {
+  var counter = Counter()
+  panel = panel_of(counter.press(right.repeat(2) + "+1000\r{down}".repeat(3) + down + "1\r" + end))
+  expect has_all_of(panel, "Self-employed income, 2023; and 1 more, which w lists")
+}
+
+test "on a short screen, the panel still leaves her line in view" {
+  var counter = Counter(size: (80, each(8..24)))
+  screen = counter.press(right.repeat(2) + "+1000\r{down}".repeat(3) + "nn")
+  expect screen.contains("Net income 45,649.90 48,649.90 +3,000.00")
+}
+
 // Visits each calculated line that has changed in the last year, where the chains are longest.
 fn expect_whole_panels(amended: Amendment, size: (Int, Int)) {
   var counter = Counter(amended, size)

@@ -8,10 +8,20 @@ import ./reasons
 import ./returns { Place }
 import ./wording
 
-pub fn show(amended: Amendment, place: Place, width: ui.Length, height: ui.Length) {
-  ui.panel(amended.name(place), width: width, height: height, () => {
-    if place.line.is_entry() { entry(amended, place) } else { calculation(amended, place) }
-  })
+// Most lines need no more rows than this, so the form seldom shifts as she moves through it.
+const min_rows = 6
+
+// Any number of corrections can lead to a line, and naming them all could crowd out its causes.
+const max_corrections_named = 3
+
+pub fn show(amended: Amendment, place: Place, height: ui.Length) {
+  ui.panel(amended.name(place), width: :fill, height: height, () => ui.row(() => {
+    // This empty column holds the panel open to its least height.
+    ui.column(width: :fixed(0), height: :fixed(min_rows), () => {})
+    ui.column(width: :fill, () => {
+      if place.line.is_entry() { entry(amended, place) } else { calculation(amended, place) }
+    })
+  }))
 }
 
 fn entry(amended: Amendment, place: Place) {
@@ -49,7 +59,10 @@ fn calculation(amended: Amendment, place: Place) {
   causes = reasons.causes(amended, place)
   item("Because", causes.map(cause => amended.describe_change(cause, place.year)).join("; "))
   corrections = reasons.chain(amended, place).filter(step => step.line.is_entry())
-  item("From", corrections.map(step => amended.name(step)).join("; "))
+  var names = corrections.first_items(max_corrections_named).map(step => amended.name(step))
+  others = corrections.size - names.size
+  if others > 0 { names.push("and {others.with_commas()} more, which w lists") }
+  item("From", names.join("; "))
 }
 
 fn titles(is_wanted: fn(Line) -> Bool) -> Text {
