@@ -12,6 +12,7 @@ const down = "\x1b[B"
 const right = "\x1b[C"
 const left = "\x1b[D"
 const end = "\x1b[F"
+const page_down = "\x1b[6~"
 const escape = "\x1b"
 
 type Counter { app: App, session: ui.Session }
@@ -387,4 +388,25 @@ test "the panel is whole even when every entry has been corrected" {
   }
 
   expect_whole_panels(amended, (each(80, wide_screen), 24))
+}
+
+// Pages through the statement, and returns each row that was drawn in its frame.
+fn rows_drawn(take amended: Amendment) -> Set<Text> {
+  var counter = Counter(amended), rows = Set<Text>()
+  var screen = counter.press("s")
+  loop {
+    for row in screen.replace("┃", "").lines() {
+      if row.split_text("│").get(1) is some(inside) { rows.add(inside.trim()) }
+    }
+
+    next = counter.press(page_down)
+    if next == screen { return rows }
+    screen = next
+  }
+}
+
+test "the end of a rule isn't left on a row of its own, in the margin" {
+  var amended = sample()
+  amended.correct(at(2023, :salary), 1_000)
+  expect not rows_drawn(amended).has("0")
 }
