@@ -6,6 +6,7 @@ import ./model { DrawnCase, DrawnCorrection, model_text }
 import ./money { Money }
 import ./reasons
 import ./returns { Place }
+import ./statement
 import ./wording
 
 const down = "\x1b[B"
@@ -409,4 +410,15 @@ test "the end of a rule isn't left on a row of its own, in the margin" {
   var amended = sample()
   amended.correct(at(2023, :salary), 1_000)
   expect not rows_drawn(amended).has("0")
+}
+
+test "she can page through every row of the statement, as it will be saved" (
+  drawn: DrawnCase,
+  corrections: List<DrawnCorrection>,
+) {
+  amended = drawn.amended(corrections.first_items(3))
+  rows = rows_drawn(amended)
+  for row in statement.write("Mere", amended).lines() {
+    expect rows.has(row.words().list().join(" "))
+  }
 }
