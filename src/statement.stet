@@ -10,7 +10,8 @@ import ./returns { Place }
 import ./summary
 import ./wording
 
-const page_width = 78
+// This is what an 80-column terminal has room for, inside the reader's frame and scrollbar.
+const page_width = 77
 const caption_width = 13
 
 pub fn write(taxpayer: Str, amended: Amendment) -> Text {

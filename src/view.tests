@@ -391,13 +391,14 @@ test "the panel is whole even when every entry has been corrected" {
   expect_whole_panels(amended, (each(80, wide_screen), 24))
 }
 
-// Pages through the statement, and returns each row that was drawn in its frame.
+// Pages through the statement, and returns each row that was drawn in its frame. An indent is
+// kept, as one space.
 fn rows_drawn(take amended: Amendment) -> Set<Text> {
   var counter = Counter(amended), rows = Set<Text>()
   var screen = counter.press("s")
   loop {
     for row in screen.replace("┃", "").lines() {
-      if row.split_text("│").get(1) is some(inside) { rows.add(inside.trim()) }
+      if row.split_text("│").get(1) is some(inside) { rows.add(inside.trim_end()) }
     }
 
     next = counter.press(page_down)
@@ -419,6 +420,7 @@ test "she can page through every row of the statement, as it will be saved" (
   amended = drawn.amended(corrections.first_items(3))
   rows = rows_drawn(amended)
   for row in statement.write("Mere", amended).lines() {
-    expect rows.has(row.words().list().join(" "))
+    indent = if row.starts_with(" ") { " " } else { "" }
+    expect rows.has(indent + row.words().list().join(" "))
   }
 }
