@@ -20,6 +20,10 @@ test "a slip is refused, and never rounded or guessed at" {
     == not_an_amount
 }
 
+test "a comma after a leading zero is a slip" {
+  expect read_salary(each("0,500", "+0,250", "01,000")) == not_an_amount
+}
+
 test "a figure has to be in its line's range" {
   expect read_salary(each("-100.01", "+99,999,999", "100000000", "99999999999999999999999"))
     == too_large_or_small
