@@ -35,6 +35,13 @@ test "whatever the form shows can be typed back in" (amount: Amount) {
   expect read_figure(money.format(amount), :salary, 0) == amount
 }
 
+test "commas are accepted only where the form itself would write them" {
+  var typed = ""
+  for _ in 0..each(1..=7) { typed += each("0", "7", ",") }
+  figure = read_figure(typed, :salary, 0) catch _ { return }
+  expect not typed.has(',') or money.format(figure) == "{typed}.00"
+}
+
 test "any text is read or refused" (typed: Text, current: Amount) {
   expect Line.salary.accepts(read_figure(typed, :salary, current) catch _ { return })
 }
