@@ -37,10 +37,12 @@ fn is_digits(text: Str) -> Bool {
   not text.is_empty() and text.bytes.all(byte => byte.is_digit())
 }
 
-// Otherwise "12,50", a slip for 12.50, would be read as 1,250.
+// Otherwise "12,50", a slip for 12.50, would be read as 1,250, and "0,500" as 500.
 fn has_usual_commas(dollars: Str) -> Bool {
   (first, some(rest)) = dollars.cut(',') else return true
-  1 <= first.size <= 3 and rest.split(',').all(group => group.size == 3)
+  1 <= first.size <= 3
+    and not first.starts_with("0")
+    and rest.split(',').all(group => group.size == 3)
 }
 
 fn out_of_range(line: Line) -> Refusal { Refusal { message: "It must be {line.range_text()}." } }
