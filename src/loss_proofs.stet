@@ -76,3 +76,40 @@ pub proof fn a_loss_comes_off_income_once(run: Returns, year: Size) {
   prove is_calculated(run.years, year, run.opening)
   prove is_worked_out(:rental_income, run.years[year].sheet, run.years[year].rules, before)
 }
+
+// A year's income less its expenses, with no loss from any other year.
+spec fn earned(run: Returns, year: Int) -> Int {
+  cents(run, year, :salary)
+    + cents(run, year, :interest)
+    + cents(run, year, :sales)
+    + cents(run, year, :rents)
+    + cents(run, year, :other_income)
+    - cents(run, year, :purchases)
+    - cents(run, year, :business_expenses)
+    - cents(run, year, :rental_expenses)
+    - cents(run, year, :interest_allowed)
+    - cents(run, year, :other_expenses)
+}
+
+// Whatever the lines between them say, a cent that's earned goes untaxed only if a cent of carried
+// loss is given up for it, and a cent that's lost is either deducted or carried, but never both.
+pub proof fn income_is_taxed_or_costs_a_loss(run: Returns, year: Size) {
+  require year < run.years.size
+
+  spec brought = left(run, year, :general) + left(run, year, :rental)
+  spec carried = left(run, year + 1, :general) + left(run, year + 1, :rental)
+  spec taxed = earned(run, year) - brought + carried
+  claim taxed >= 0
+  claim cents(run, year, :taxable_income)
+    == run.years[year].rules.income_rounding.cents(taxed * 10_000)
+
+  a_loss_is_used_once(run, year, :general)
+  one_year(run, year, :general)
+  one_year(run, year, :rental)
+  a_loss_comes_off_income_once(run, year)
+
+  spec before = sheet_before(run.years, year, run.opening)
+  prove is_worked_out(:business_profit, run.years[year].sheet, run.years[year].rules, before)
+  prove is_worked_out(:rental_profit, run.years[year].sheet, run.years[year].rules, before)
+  prove is_worked_out(:net_income, run.years[year].sheet, run.years[year].rules, before)
+}
