@@ -27,22 +27,30 @@ pub type Mode =
   | confirming_restore_all
   | confirming_quit
 
-pub data App {
-  taxpayer: Text,
-  amendment: Amendment,
-  year: Size = 0,
+pub type App {
+  pub readonly taxpayer: Text,
+  pub readonly amendment: Amendment,
+  pub year: Size = 0,
 
   // The line that she last chose. It's kept as she moves through years that don't show it.
-  line: Line = :salary,
-  shows_all_schedules: Bool = false,
-  mode: Mode = :browsing,
+  pub line: Line = :salary,
+  pub shows_all_schedules: Bool = false,
+  pub mode: Mode = :browsing,
 
   // What her last action did.
-  notice: Text = "",
-  is_notice_a_failure: Bool = false,
+  pub readonly notice: Text = "",
+  pub readonly is_notice_a_failure: Bool = false,
 
   // What the last statement that was saved describes.
   saved: Frozen<Amendment>? = none,
+}
+  // Nothing that she does changes the filed figures.
+  claim every method { @amendment.filed == old @amendment.filed }
+
+pub fn App.new(take taxpayer: Text, take amendment: Amendment) -> App {
+  claim result.amendment == old amendment
+
+  App { taxpayer, amendment }
 }
 
 pub fn App.visible_lines(self) -> List<Line> {

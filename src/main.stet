@@ -21,6 +21,10 @@ claim before Amendment.new(filed) {
   any case_file.parse(_) returned loaded { filed == loaded.filed }
 }
 
+claim before App.new(_, amended) {
+  any case_file.parse(_) returned loaded { amended.filed == loaded.filed }
+}
+
 // Amends a tax return, and the years after it.
 data Options {
   case: cli.File,  // the filed returns, as JSON
@@ -70,7 +74,7 @@ fn main() -> u8 {
     return io.report(1, "amend: can't load the case: {system.unquoted_line(e.message)}")
   }
 
-  var app = App { taxpayer: loaded.taxpayer, amendment: Amendment(loaded.filed) }
+  var app = App(loaded.taxpayer, Amendment(loaded.filed))
   folder: Path = if options.out is some(out) { out.path() } else { "statements" }
   ending = run_on_screen(edit app, folder) catch e {
     return io.report(1, "amend: can't use the terminal: {e}")

@@ -19,7 +19,7 @@ const escape = "\x1b"
 type Counter { app: App, session: ui.Session }
 
 fn Counter.new(take amendment: Amendment = sample(), size: (Int, Int) = (80, 24)) -> Counter {
-  Counter { app: App { taxpayer: "Mere", amendment }, session: ui.Session.new(size, theme) }
+  Counter { app: App("Mere", amendment), session: ui.Session.new(size, theme) }
 }
 
 // Returns the text on the screen after these keys, with each run of spaces as one.
@@ -223,7 +223,7 @@ test "the title bar has the total over all the years, however long the name" (
 ) {
   amended = drawn.amended(corrections)
   var counter = Counter(amended)
-  counter.app.taxpayer = "Mere ".repeat(30)
+  counter.app = App("Mere ".repeat(30), amended)
   for keys in ["", right, "s"] {
     expect counter.press(keys).lines()[0].ends_with(" {amended.outcome()}")
   }
