@@ -64,3 +64,9 @@ test "a year that has no credits gives none" {
   year = Rules { ..usual_rules, family_credit: none, earner_credit: none }
   expect worked([(:salary, 30_000), (:children, 2)], year).get(:credits) == 0
 }
+
+test "a year can have either credit without the other" {
+  entries: List<(Line, Money)> = [(:salary, 30_000), (:children, 1)]
+  expect worked(entries, Rules { ..usual_rules, family_credit: none }).get(:credits) == 520
+  expect worked(entries, Rules { ..usual_rules, earner_credit: none }).get(:credits) == 6_000
+}

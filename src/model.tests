@@ -49,7 +49,8 @@ pub data DrawnYear {
   rates: [Hundredths; 7],
   roundings: [Rounding; 3],
   ring_fences: Bool,
-  has_credits: Bool,
+  has_family_credit: Bool,
+  has_earner_credit: Bool,
 }
 
 fn DrawnYear.entry(self, line: Line) -> Int {
@@ -85,8 +86,8 @@ pub fn DrawnYear.to_year(self, number: YearNumber) -> Year {
     interest_allowed_percent: rates[3],
     ring_fences_rental_losses: @ring_fences,
     donation_percent: rates[4],
-    family_credit: if @has_credits { family } else { none },
-    earner_credit: if @has_credits { earner } else { none },
+    family_credit: if @has_family_credit { family } else { none },
+    earner_credit: if @has_earner_credit { earner } else { none },
   }
 
   Year { number, rules: year_rules, sheet: figures }
@@ -130,9 +131,12 @@ pub fn model_balance(year: DrawnYear, edit loss: Int, edit rental_loss: Int) -> 
 
   tax = model_round(product, tax_rounding)
   var family = 0, earner = 0
-  if year.has_credits {
+  if year.has_family_credit {
     for child in 0..Int(year.children % 4) { family += year.credits[min(child, 1)] }
     family -= model_round(max(net - year.thresholds[2], 0) * year.rates[5], credit_rounding)
+  }
+
+  if year.has_earner_credit {
     if family <= 0 and net >= year.thresholds[3] { earner = year.credits[2] }
     earner -= model_round(max(net - year.thresholds[4], 0) * year.rates[6], credit_rounding)
   }
