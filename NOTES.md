@@ -3,6 +3,7 @@
 ## Open questions about the spec
 - **Are the filed figures given, or worked out?** A case file has to give each year's entries and its filed `balance`, and may give any other line. If one isn't what that year's rules give, the file is refused, since restoring the entries could then never bring the differences back to zero.
 - **Which worksheets?** They borrow New Zealand's vocabulary, but are simplified and made up. There are no penalties, interest, levies, partner's income or time limit on amending.
+- **Should a carried rental loss raise the family and earner credits?** Today it does, and an ordinary carried loss doesn't. A $10,000 rental loss that's used against rent can add $2,500 to a family credit that shrinks by 25%. The alternative is to add it back for the credits, and then a case whose balance was filed the present way would be refused.
 
 ## Rules that must always hold
 1. Each year is calculated under its own rules and rounding.
@@ -19,7 +20,7 @@
 - A loss is used as early as it can be. It comes off net income, and then the rest is rounded.
 - A ring-fenced rental loss is only ever used against rental profit, even in a later year that has no ring fence.
 - Tax is rounded once, after the bands are added up. A half rounds up. For a shrinking credit, it's the reduction that's rounded.
-- The family and earner credits go by net income, before any carried loss.
+- The family and earner credits go by net income, which is after a carried rental loss but before an ordinary one.
 - The family and donation credits can be refunded. The earner credit is capped at the tax, and isn't given with a family credit.
 - Donations count only up to the taxable income.
 - An entry is from 0 to 99,999,999.99, or 0 to 99 children. A third decimal place or a misplaced comma is refused, and never rounded.

@@ -53,7 +53,8 @@ pub fn formula_for(line: Line, year: Rules) -> Formula {
     :taxable_income => :rounded_excess(:net_income, :loss_used, year.income_rounding)
     :income_tax => :banded(:taxable_income, year.bands, year.tax_rounding)
 
-    // Both credits go by net income, so a loss from an earlier year doesn't raise them.
+    // Both credits go by net income. So an ordinary loss from an earlier year doesn't raise them,
+    // but a ring-fenced one can, in the year when it comes off the rent.
     :family_received => :entered
     :family_full => {
       credit = year.family_credit else return :not_in_force

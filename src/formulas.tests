@@ -56,6 +56,13 @@ test "the earner credit starts at its threshold, and is never more than the tax"
   expect worked([(:salary, 24_000)], carried: [(:loss_carried, 23_000)]).get(:earner_credit) == 100
 }
 
+test "a carried rental loss raises a shrinking credit, but an ordinary one doesn't" {
+  entries: List<(Line, Money)> = [(:salary, 40_000), (:rents, 10_000), (:children, 1)]
+  expect worked(entries).get(:family_credit) == 3_500
+  expect worked(entries, carried: [(:loss_carried, 10_000)]).get(:family_credit) == 3_500
+  expect worked(entries, carried: [(:rental_loss_carried, 10_000)]).get(:family_credit) == 6_000
+}
+
 test "donations count only up to the taxable income" {
   expect worked([(:salary, 300), (:donations, 900)]).get(:donation_credit) == 99.99
 }
