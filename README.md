@@ -32,9 +32,9 @@ These hold for every case and any series of corrections, in calls that return. B
 |-|-|
 | A case that loads has the file's own taxpayer, years, rules, entries and opening losses. Its years are consecutive, each has a balance, and every figure that the file gives is the one that's worked out. | Reading the file and decoding its JSON, and that every case that adds up is accepted |
 | Every calculated line, filed or revised, equals its formula under that year's own rates and rounding. | That the formulas are the right ones, apart from the losses below |
-| The form's filed figures are always the ones that were loaded. A correction changes no other entry and no earlier year. | Turning what she types into a correction |
-| The program never replaces or removes a file. Saving reports success only after a file has been written. | What's in that file, and asking before she quits |
-| A carried loss is used only once. For ordinary and for ring-fenced losses, the amount used plus the amount still carried equals the opening loss plus the losses made, and what's carried is never negative. | How net income and rental profit are added up |
+| The form starts with the filed figures that were loaded, and none of its actions changes them. A correction changes no other entry and no earlier year. | Turning what she types into a correction |
+| The program never removes a file, and writes one only under a name that's free. On some shared folders, two counters that save at the same instant could both find a name free. Saving reports success only after a file has been written. | What's in that file, and asking before she quits |
+| A carried loss is used only once. For ordinary and for ring-fenced losses, the amount used plus the amount still carried equals the opening loss plus the losses made, and what's carried is never negative. Before rounding, a year's taxable income is its income, less its allowed expenses and the losses brought in, plus the losses carried on. | The share of mortgage interest that's allowed, and what a loss does to the credits |
 | Whenever the entries are back at what was filed, every difference is exactly zero. | The keys that restore them |
 | The list of changes has just the lines that differ, in order and once each. Each calculated one has a cause. Its causes are exactly those inputs of its formula that changed, and they come earlier, so they lead back to a correction. | That the printed rule and working agree with the formula and the figure |
 | A line's chain has that line and just the changes that lead to it, in order and once each. In a chain or a statement, every step's causes are among the steps before it. | Printing the steps, and that each "[n]" names the right one |
@@ -42,7 +42,7 @@ These hold for every case and any series of corrections, in calls that return. B
 | The form lists every line that has a filed or a revised figure other than 0, with the rest of its schedule. An optional schedule that has only zeros is listed only if she asks for them all. | Drawing the list and scrolling it, and announcing a new schedule |
 
 ## How the rest is tested
-The formulas are compared with hand-worked returns, and with a separate plain model in src/model.tests, on generated rules and corrections. Generated cases are also written as files and loaded, drawn on the form, and printed as statements that are read back figure by figure. Each printed rule is read back into a formula, and each printed working is worked out again from its own numbers. The keys, the dialogs and saving have examples, and the largest case, of 9,000 years, runs through the built program.
+The formulas are compared with hand-worked returns, and with a separate plain model in src/model.tests, on generated rules and corrections. Generated cases are also written as files and loaded, drawn on the form, and printed as statements that are read back figure by figure. Each printed rule is read back into a formula, and each printed working is worked out again from its own numbers. Generated notices, reasons and statements are checked to be drawn whole at 80 by 24. The keys, the dialogs and saving have examples, and the largest case, of 9,000 years, runs through the built program.
 
 Overflow, indexes and the range of each entry are checked as the program runs.
 
