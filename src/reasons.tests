@@ -25,6 +25,20 @@ test "changes that cancel out explain nothing further" {
   expect amended.changes().size == 2 and causes(amended, at(2021, :business_profit)).is_empty()
 }
 
+test "inputs that matter only together are both causes" {
+  var amended = sample()
+  amended.correct(at(2022, :salary), 20_000)
+  amended.correct(at(2022, :donations), 500)
+  expect amended.outcome() == "$2,056.39 more to pay"
+  expect amended.figure_texts(at(2022, :donations_allowed)) == ["0.00", "500.00", "+500.00"]
+  expect causes(amended, at(2022, :donations_allowed))
+    == [at(2022, :donations), at(2022, :taxable_income)]
+  expect amended.figure_texts(at(2022, :earner_credit)) == ["0.00", "520.00", "+520.00"]
+  expect causes(amended, at(2022, :earner_credit))
+    == [at(2022, :earner_abated), at(2022, :income_tax)]
+  expect causes(amended, at(2022, :earner_abated)) == [at(2022, :earner_full)]
+}
+
 test "every chain starts at a correction, and has only changed lines" (slips: List<Slip>) {
   amended = sample_after(slips)
   for place in amended.changes() {

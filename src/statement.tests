@@ -75,6 +75,24 @@ test "it names new schedules, and a loss that's left for later returns" {
   expect page.contains("Rental loss carried on from 2024 rose by 700.00")
 }
 
+test "a tax that never limited the earner credit isn't given as a reason for it" {
+  var amended = sample()
+  amended.correct(at(2023, :salary), 1_000)
+  page = write("Mere", amended)
+  expect page.contains("$305.00 more to pay") and read_steps(page).size == 8
+  expect page.contains("""
+    [6] Earner credit: 306.00 → 176.00 (-130.00)
+        Because  [5] Abated earner credit fell by 130.00
+        Rule
+    """)
+  expect page.contains("""
+    [8] Balance to pay: 1,009.60 → 1,314.60 (+305.00)
+        Because  [4] Income tax rose by 175.00
+        and      [7] Credits due fell by 130.00
+        Rule
+    """)
+}
+
 test "with nothing corrected, it says so" {
   expect write("Mere", sample()).ends_with("Every line is as it was filed.\n")
 }

@@ -143,6 +143,33 @@ test "w shows a line's whole chain, and Esc goes back to that line" {
   expect counter.press(escape).contains("Balance to pay 1,009.60 1,184.60 +175.00")
 }
 
+test "the panel and w leave out a correction that had no effect on the line" {
+  var counter = Counter()
+  var screen = counter.press(right + right + "5000\r" + down.repeat(6) + "500\r")
+  expect screen.contains("$1,101.00 more to pay")
+  counter.app.line = :donations_allowed
+  expect counter.press("").contains("Because Donations rose by 240.00 │\n│ From Donations, 2023 │")
+
+  screen = counter.press("w")
+  expect screen.contains("[1] Donations:") and screen.contains("[2] Donations allowed:")
+  expect screen.count("Because") == 2
+}
+
+test "a loss that's used up is explained by what was brought in, and not by the year's income" {
+  var counter = Counter()
+  expect counter.press("10200\r" + right + right + "1000\r").contains("$480.00 more to pay")
+  counter.app.line = :loss_used
+  screen = counter.press("")
+  expect screen.contains("Loss used 9,176.95 8,176.95")
+  expect screen.contains(
+    "Because Loss brought in fell by 1,000.00 │\n│ From Salary and wages, 2021 │"
+  )
+
+  counter.app.line = :taxable_income
+  expect counter.press("")
+    .contains("Because Net income rose by 1,000.00; Loss used fell by 1,000.00 │")
+}
+
 test "s shows the statement, and ? the keys" {
   var counter = Counter()
   expect counter.press("+1\rs").contains("[1] Salary and wages, 2021: 9,200.00 → 9,201.00")
