@@ -42,6 +42,19 @@ pub spec fn Formula.reads(self, input: Line) -> Bool {
   }
 }
 
+// Switching this input alone to its figure on the other sheet changes the rounded result.
+pub spec fn Formula.switch_matters(
+  self,
+  input: Line,
+  now: Sheet,
+  other: Sheet,
+  previous: Sheet,
+) -> Bool {
+  var switched = now
+  switched.figures[Int(input)] = other.get(input)
+  @cents(switched, previous) != @cents(now, previous)
+}
+
 pub spec fn is_worked_out(line: Line, now: Sheet, year: Rules, previous: Sheet) -> Bool {
   line.is_entry() or now.get(line).units == formula_for(line, year).cents(now, previous)
 }

@@ -1,20 +1,32 @@
 // Traces each difference back to the corrections that it came from.
 import ./amendment { Amendment }
-import ./formulas { agree_on_inputs, formula_for, is_worked_out }
+import ./formulas { Formula, agree_on_inputs, formula_for, is_worked_out }
 import ./returns { Place, is_calculated, is_in_order, sheet_before }
 
-// Both lines have changed, and the effect's formula reads the cause.
+// Both lines have changed, the effect's formula reads the cause, and the cause had an effect. A
+// figure that's brought forward is a copy, so its one input always has.
 pub spec fn is_cause(amended: Amendment, cause: Place, effect: Place) -> Bool {
   opaque
   if max(cause.year, effect.year) >= amended.year_count() { return false }
   formula = formula_for(effect.line, amended.filed.years[effect.year].rules)
-  is_input = if formula is :brought_forward(carried) {
+  had_effect = if formula is :brought_forward(carried) {
     cause.year + 1 == effect.year and cause.line == carried
   } else {
-    cause.year == effect.year and formula.reads(cause.line)
+    cause.year == effect.year and formula.reads(cause.line) and matters(amended, cause, formula)
   }
 
-  is_input and amended.has_changed(cause) and amended.has_changed(effect)
+  had_effect and amended.has_changed(cause) and amended.has_changed(effect)
+}
+
+// Switching this input alone changes the result, with the other inputs as filed or as revised.
+spec fn matters(amended: Amendment, input: Place, formula: Formula) -> Bool {
+  if input.year >= amended.year_count() { return false }
+  filed = amended.filed.years[input.year].sheet
+  revised = amended.revised.years[input.year].sheet
+  filed_before = sheet_before(amended.filed.years, input.year, amended.filed.opening)
+  revised_before = sheet_before(amended.revised.years, input.year, amended.revised.opening)
+  formula.switch_matters(input.line, filed, revised, filed_before)
+    or formula.switch_matters(input.line, revised, filed, revised_before)
 }
 
 pub spec fn has_every_cause(amended: Amendment, steps: [Place]) -> Bool {
@@ -34,7 +46,7 @@ pub fn causes(amended: Amendment, place: Place) -> List<Place> {
   claim result.is_empty() == (place.line.is_entry() or not amended.has_changed(place))
   claim every cause in result { cause.is_before(place) and amended.has_changed(cause) }
 
-  // They're all of the line's own inputs that changed, and nothing else.
+  // They're all of the line's own inputs that changed and had an effect, and nothing else.
   claim every cause: Place { result.has(cause) == is_cause(amended, cause, place) }
 
   if not amended.has_changed(place) { return [] }

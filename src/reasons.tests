@@ -65,3 +65,44 @@ test "a chain has just the changes that lead to its line, each once" (
     expect chain(amended, place) == expected
   }
 }
+
+test "a line's causes are in the order of its formula" (
+  drawn: DrawnCase,
+  corrections: List<DrawnCorrection>,
+) {
+  amended = drawn.amended(corrections)
+  for place in amended.changes() {
+    inputs = formula_for(place.line, amended.filed.years[place.year].rules).inputs()
+    given =
+      causes(amended, place).filter(cause => cause.year == place.year).map(cause => cause.line)
+    expect given == inputs.filter(line => given.has(line))
+  }
+}
+
+// This goes by what the taxpayer can see in the workings, and switches no inputs.
+test "a limit that was never in reach isn't blamed" (
+  drawn: DrawnCase,
+  corrections: List<DrawnCorrection>,
+) {
+  amended = drawn.amended(corrections)
+  for place in amended.changes() {
+    year = place.year
+    (filed, revised) = (amended.filed.years[year].sheet, amended.revised.years[year].sheet)
+    formula = formula_for(place.line, amended.filed.years[year].rules)
+    for cause in causes(amended, place) {
+      (was, now) = (filed.get(cause.line), revised.get(cause.line))
+      if formula is :capped(first, second) {
+        other = if cause.line == first { second } else { first }
+        expect min(was, now) < max(filed.get(other), revised.get(other))
+      }
+
+      if formula is :abated(_, income, abatement, _) and cause.line == income {
+        expect max(was, now) > abatement.above and abatement.percent > 0
+      }
+
+      if formula is :granted(_, income, min_income, _) and cause.line == income {
+        expect min(was, now) < min_income <= max(was, now)
+      }
+    }
+  }
+}
