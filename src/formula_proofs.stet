@@ -42,17 +42,20 @@ pub spec fn Formula.reads(self, input: Line) -> Bool {
   }
 }
 
-// Switching this input alone to its figure on the other sheet changes the rounded result.
-pub spec fn Formula.switch_matters(
-  self,
-  input: Line,
-  now: Sheet,
-  other: Sheet,
-  previous: Sheet,
-) -> Bool {
+// The input changed, and switching it alone changes the rounded result, with the other inputs as
+// filed or with them as revised.
+pub spec fn Formula.had_effect(self, input: Line, filed: Sheet, revised: Sheet) -> Bool {
+  opaque
+  @reads(input)
+    and filed.get(input) != revised.get(input)
+    and (@switch_matters(input, filed, revised) or @switch_matters(input, revised, filed))
+}
+
+// A formula that reads its own year reads nothing from the one before, so that can be blank.
+spec fn Formula.switch_matters(self, input: Line, now: Sheet, other: Sheet) -> Bool {
   var switched = now
   switched.figures[Int(input)] = other.get(input)
-  @cents(switched, previous) != @cents(now, previous)
+  @cents(switched, sheet.blank()) != @cents(now, sheet.blank())
 }
 
 pub spec fn is_worked_out(line: Line, now: Sheet, year: Rules, previous: Sheet) -> Bool {
@@ -101,6 +104,24 @@ pub spec fn agree_on_inputs(
   if formula is :brought_forward(line) { return before_a.get(line) == before_b.get(line) }
   every input: Line {
     if formula.reads(input) { a.get(input) == b.get(input) }
+  }
+}
+
+// Switching one input at a time never leaves a change unexplained. That's because a total moves
+// with each of its terms, and no other formula has more than two inputs. With three, it could fail.
+pub proof fn some_input_had_effect(
+  line: Line,
+  year: Rules,
+  a: Sheet,
+  b: Sheet,
+  before_a: Sheet,
+  before_b: Sheet,
+) {
+  spec formula = formula_for(line, year)
+  claim if formula.cents(a, before_a) != formula.cents(b, before_b) {
+    formula is :brought_forward(_) or any input: Line { formula.had_effect(input, a, b) }
+  } by {
+    cases line
   }
 }
 

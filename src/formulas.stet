@@ -130,6 +130,27 @@ pub fn Formula.inputs(self) -> List<Line> {
   }
 }
 
+// Returns the inputs that had an effect on the result, in their order.
+pub fn Formula.inputs_with_effect(self, filed: Sheet, revised: Sheet) -> List<Line> {
+  claim every input: Line { result.has(input) == @had_effect(input, filed, revised) }
+
+  // Switching each one both ways keeps those that matter only together.
+  @inputs()
+    .filter(input => @is_moved_by(input, filed, revised) or @is_moved_by(input, revised, filed))
+}
+
+// Returns whether the result on `now` would differ if just this input had its figure from `other`.
+fn Formula.is_moved_by(self, input: Line, now: Sheet, other: Sheet) -> Bool {
+  claim result == (now.get(input) != other.get(input) and @switch_matters(input, now, other))
+
+  if now.get(input) == other.get(input) { return false }
+  var switched = now
+  switched.set(input, other.get(input))
+
+  // A formula that has inputs reads nothing from the year before.
+  @evaluate(switched, sheet.blank()) != @evaluate(now, sheet.blank())
+}
+
 // Fills in every calculated line, from the sheet's entries and the year before's figures.
 pub fn work_out(edit now: Sheet, year: Rules, previous: Sheet) {
   claim follows_rules(now, year, previous)

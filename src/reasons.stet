@@ -1,6 +1,7 @@
 // Traces each difference back to the corrections that it came from.
 import ./amendment { Amendment }
-import ./formulas { Formula, agree_on_inputs, formula_for, is_worked_out }
+import ./formulas { formula_for }
+import ./lines { Line }
 import ./returns { Place, is_calculated, is_in_order, sheet_before }
 
 // Both lines have changed, the effect's formula reads the cause, and the cause had an effect. A
@@ -8,25 +9,16 @@ import ./returns { Place, is_calculated, is_in_order, sheet_before }
 pub spec fn is_cause(amended: Amendment, cause: Place, effect: Place) -> Bool {
   opaque
   if max(cause.year, effect.year) >= amended.year_count() { return false }
-  formula = formula_for(effect.line, amended.filed.years[effect.year].rules)
+  filed = amended.filed.years[effect.year]
+  revised = amended.revised.years[effect.year]
+  formula = formula_for(effect.line, filed.rules)
   had_effect = if formula is :brought_forward(carried) {
     cause.year + 1 == effect.year and cause.line == carried
   } else {
-    cause.year == effect.year and formula.reads(cause.line) and matters(amended, cause, formula)
+    cause.year == effect.year and formula.had_effect(cause.line, filed.sheet, revised.sheet)
   }
 
   had_effect and amended.has_changed(cause) and amended.has_changed(effect)
-}
-
-// Switching this input alone changes the result, with the other inputs as filed or as revised.
-spec fn matters(amended: Amendment, input: Place, formula: Formula) -> Bool {
-  if input.year >= amended.year_count() { return false }
-  filed = amended.filed.years[input.year].sheet
-  revised = amended.revised.years[input.year].sheet
-  filed_before = sheet_before(amended.filed.years, input.year, amended.filed.opening)
-  revised_before = sheet_before(amended.revised.years, input.year, amended.revised.opening)
-  formula.switch_matters(input.line, filed, revised, filed_before)
-    or formula.switch_matters(input.line, revised, filed, revised_before)
 }
 
 pub spec fn has_every_cause(amended: Amendment, steps: [Place]) -> Bool {
@@ -37,7 +29,7 @@ pub spec fn has_every_cause(amended: Amendment, steps: [Place]) -> Bool {
   }
 }
 
-// Returns the changed lines that this changed line is worked out from. A correction has none.
+// Returns the changed inputs that had an effect on this changed line. A correction has none.
 pub fn causes(amended: Amendment, place: Place) -> List<Place> {
   require place.year < amended.year_count()
 
@@ -50,15 +42,17 @@ pub fn causes(amended: Amendment, place: Place) -> List<Place> {
   claim every cause: Place { result.has(cause) == is_cause(amended, cause, place) }
 
   if not amended.has_changed(place) { return [] }
-  formula = formula_for(place.line, amended.revised.years[place.year].rules)
-  proof a_change_needs_a_changed_input(amended, place)
-  proof formulas.formula_is_in_order(place.line, amended.revised.years[place.year].rules)
+  filed = amended.filed.years[place.year]
+  revised = amended.revised.years[place.year]
+  formula = formula_for(place.line, filed.rules)
+  proof a_change_has_a_cause(amended, place)
+  proof formulas.formula_is_in_order(place.line, filed.rules)
   if formula is :brought_forward(line) and place.year > 0 {
     return [Place { year: place.year - 1, line }]
   }
 
-  inputs = formula.inputs().map(line => Place { year: place.year, line })
-  inputs.filter(input => amended.has_changed(input))
+  inputs = formula.inputs_with_effect(filed.sheet, revised.sheet)
+  inputs.map(line => Place { year: place.year, line })
 }
 
 // Returns every change that leads to this one, from the first correction to the line itself.
@@ -122,18 +116,22 @@ fn in_order(places: Set<Place>) -> List<Place> {
   places.keys().sorted_by(place => (place.year, Int(place.line)))
 }
 
-proof fn a_change_needs_a_changed_input(amended: Amendment, place: Place) {
+proof fn a_change_has_a_cause(amended: Amendment, place: Place) {
   require place.year < amended.year_count()
 
-  spec rules = amended.revised.years[place.year].rules
+  spec rules = amended.filed.years[place.year].rules
   spec formula = formula_for(place.line, rules)
   spec filed = amended.filed.years[place.year].sheet
   spec revised = amended.revised.years[place.year].sheet
   spec filed_before = sheet_before(amended.filed.years, place.year, amended.filed.opening)
   spec revised_before = sheet_before(amended.revised.years, place.year, amended.revised.opening)
   claim if not place.line.is_entry() and amended.has_changed(place) {
-    not agree_on_inputs(formula, filed, revised, filed_before, revised_before)
+    if formula is :brought_forward(carried) {
+      filed_before.get(carried) != revised_before.get(carried)
+    } else {
+      any input: Line { formula.had_effect(input, filed, revised) }
+    }
   }
 
-  formulas.same_inputs_same_figure(formula, filed, revised, filed_before, revised_before)
+  formulas.some_input_had_effect(place.line, rules, filed, revised, filed_before, revised_before)
 }

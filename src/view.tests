@@ -148,7 +148,7 @@ test "the panel and w leave out a correction that had no effect on the line" {
   var screen = counter.press(right + right + "5000\r" + down.repeat(6) + "500\r")
   expect screen.contains("$1,101.00 more to pay")
   counter.app.line = :donations_allowed
-  expect counter.press("").contains("Because Donations rose by 240.00 │\n│ From Donations, 2023 │")
+  expect counter.press("").contains("Because Donations rose by 240.00 │\n│From Donations, 2023 │")
 
   screen = counter.press("w")
   expect screen.contains("[1] Donations:") and screen.contains("[2] Donations allowed:")
@@ -162,7 +162,7 @@ test "a loss that's used up is explained by what was brought in, and not by the 
   screen = counter.press("")
   expect screen.contains("Loss used 9,176.95 8,176.95")
   expect screen.contains(
-    "Because Loss brought in fell by 1,000.00 │\n│ From Salary and wages, 2021 │"
+    "Because Loss brought in fell by 1,000.00 │\n│From Salary and wages, 2021 │"
   )
 
   counter.app.line = :taxable_income
