@@ -45,6 +45,26 @@ test "Ctrl-C isn't a success" {
   expect main() == 130
 }
 
+const set_2023_salary = "\x1b[C\x1b[C1000\r"
+
+test "Ctrl-C asks before it loses her work, and n lets her go on typing" {
+  run_as_written()
+  Stdin.after(1s, set_2023_salary + "\x1b[B25\x03")
+  Stdin.after(2s, "n\r")
+  Stdin.after(3s, "s\x03")
+  Stdin.after(4s, each("y", "\x03"))
+  start = Clock.monotonic()
+  expect main() == 130 and Clock.monotonic() - start >= 4s and Terminal.mode is :normal
+  expect was_on_screen("Quit without saving?") and was_on_screen("Interest received is now 25.00.")
+  expect Fs.files.keys() == ["case.json"]
+}
+
+test "Ctrl-C quits at once if the statement is saved" {
+  run_as_written()
+  Stdin.after(1s, set_2023_salary + "s\r\x03")
+  expect main() == 130 and io.exists("statements/amendment-1.txt")
+}
+
 test "the terminal is put back after SIGTERM" {
   run_as_written()  // If the signal were lost, the program would rightly keep running.
   Signals.after(1s, :term)
