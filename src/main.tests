@@ -65,6 +65,15 @@ test "Ctrl-C quits at once if the statement is saved" {
   expect main() == 130 and io.exists("statements/amendment-1.txt")
 }
 
+test "no single key quits with unsaved corrections, on the form, a page or a box" {
+  run_as_written()
+  Stdin.after(1s, set_2023_salary + each("", "25", "25\tLate", "R", "w", "s", "?"))
+  Stdin.after(2s, "{Char(u8(each(0..128)))}")
+  Signals.after(3s, :term)
+  _ = main()
+  expect Signals.exit_signal == :term
+}
+
 test "the terminal is put back after SIGTERM" {
   run_as_written()  // If the signal were lost, the program would rightly keep running.
   Signals.after(1s, :term)
