@@ -25,7 +25,11 @@ pub type Mode =
   | reading(Page)
   | reading_statement(Page)
   | confirming_restore_all
-  | confirming_quit
+
+pub type QuitKey = q | ctrl_c
+
+// This isn't a Mode, since the question opens over any of those and leaves it as it is.
+pub type Exit = staying | asking(QuitKey) | quitting(QuitKey)
 
 pub type App {
   pub readonly taxpayer: Text,
@@ -36,6 +40,7 @@ pub type App {
   pub line: Line = :salary,
   pub shows_all_schedules: Bool = false,
   pub mode: Mode = :browsing,
+  pub exit: Exit = :staying,
 
   // What her last action did.
   pub readonly notice: Text = "",

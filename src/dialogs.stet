@@ -1,7 +1,7 @@
 // The boxes that open over the form.
 import extra/term_ui as ui
 import extra/tui { Style }
-import ./app { App, Draft }
+import ./app { App, Draft, QuitKey }
 
 pub fn correction(edit app: App, take draft: Draft) {
   place = draft.place
@@ -33,34 +33,27 @@ fn field(title: Str, edit value: Text, placeholder: Str) -> Bool {
 }
 
 pub fn confirm_restore_all(edit app: App) {
-  if confirm(
-    edit app,
-    "Restore every entry?",
-    "All the corrections and their reasons are dropped.",
-  ) {
-    app.restore_all()
-  }
+  is_yes =
+    ask("Restore every entry?", "All the corrections and their reasons are dropped.") else return
+  app.mode = :browsing
+  if is_yes { app.restore_all() }
 }
 
-pub fn confirm_quit(edit app: App) {
-  if confirm(
-    edit app,
-    "Quit without saving?",
-    "These corrections aren't in a saved statement yet.",
-  ) {
-    ui.quit()
-  }
+pub fn confirm_quit(edit app: App, key: QuitKey) {
+  is_yes =
+    ask("Quit without saving?", "These corrections aren't in a saved statement yet.") else return
+  app.exit = if is_yes { :quitting(key) } else { :staying }
 }
 
-fn confirm(edit app: App, question: Str, consequence: Str) -> Bool {
-  var is_confirmed = false
-  ui.dialog("confirm", question, width: :fixed(58), gap: 1, () => {
+// Returns none until she answers.
+fn ask(question: Str, consequence: Str) -> Bool? {
+  var answer: Bool? = none
+  ui.dialog(question, question, width: :fixed(58), gap: 1, () => {
     ui.text(consequence)
     ui.label("y yes  n no", style: Style { dim: true })
-    is_confirmed = ui.is_pressed(:char('y'))
-    is_refused = ui.is_pressed(:char('n')) or ui.is_pressed(:escape)
-    if is_confirmed or is_refused { app.mode = :browsing }
+    if ui.is_pressed(:char('y')) { answer = true }
+    if ui.is_pressed(:char('n')) or ui.is_pressed(:escape) { answer = false }
   })
 
-  is_confirmed
+  answer
 }

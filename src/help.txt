@@ -16,4 +16,4 @@ Explaining
   w              Read why this line changed, from the correction onward
   s              Read the amendment statement, and then enter to save it
 
-  q              Quit
+  q or ctrl-c    Quit

@@ -80,8 +80,6 @@ fn main() -> u8 {
     return io.report(1, "amend: can't use the terminal: {e}")
   }
 
-  match ending {
-    :quit => 0
-    :interrupted => 130  // as a shell reports Ctrl-C
-  }
+  // 130 is how a shell reports Ctrl-C.
+  if ending is :interrupted or app.exit is :quitting(:ctrl_c) { 130 } else { 0 }
 }

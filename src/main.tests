@@ -65,9 +65,33 @@ test "Ctrl-C quits at once if the statement is saved" {
   expect main() == 130 and io.exists("statements/amendment-1.txt")
 }
 
+test "the exit code is 130 if Ctrl-C opened the question or answered it" {
+  run_as_written()
+  (keys, code) = each(
+    ("qy", 0),
+    ("q\x03", 130),
+    ("\x03y", 130),
+    ("\x03\x03", 130),
+    ("\x03qy", 130),
+    ("\x03nqy", 0),
+    ("qn\x03y", 130),
+    ("\x03ns\rqq", 0),
+  )
+  Stdin.after(1s, set_2023_salary + keys)
+  expect main() == code
+}
+
+test "a signal doesn't wait for an answer" {
+  run_as_written()
+  Stdin.after(1s, set_2023_salary + each("", "q", "\x03"))
+  Signals.after(2s, :int)
+  _ = main()
+  expect Terminal.mode is :normal and Signals.exit_signal == :int
+}
+
 test "no single key quits with unsaved corrections, on the form, a page or a box" {
   run_as_written()
-  Stdin.after(1s, set_2023_salary + each("", "25", "25\tLate", "R", "w", "s", "?"))
+  Stdin.after(1s, "1\r" + each("", "2", "2\tL", "R", "w", "s", "?"))
   Stdin.after(2s, "{Char(u8(each(0..128)))}")
   Signals.after(3s, :term)
   _ = main()

@@ -1,7 +1,7 @@
 // What the screen shows, and what each key does.
 import extra/term_ui as ui
 import extra/tui { Style }
-import ./app { App, Page }
+import ./app { App, Page, QuitKey }
 import ./dialogs
 import ./form
 import ./reader
@@ -26,6 +26,13 @@ pub fn show(edit app: App, save: fn(edit App)) {
     false
   })
 
+  // Ctrl-C works everywhere. If it were passed on, the library would quit without asking.
+  ui.intercept_keys(event => {
+    if event is not :key(:char('c'), :ctrl) { return false }
+    ask_or_quit(edit app, :ctrl_c)
+    true
+  })
+
   title_bar(app)
   if app.mode is :reading(page) {
     reader.show(page)
@@ -48,8 +55,16 @@ pub fn show(edit app: App, save: fn(edit App)) {
       reader_keys(edit app)
     }
     :confirming_restore_all => dialogs.confirm_restore_all(edit app)
-    :confirming_quit => dialogs.confirm_quit(edit app)
   }
+
+  // What's under the question is still drawn, so that it keeps its focus, cursor and scrolling.
+  if app.exit is :asking(key) { dialogs.confirm_quit(edit app, key) }
+  if app.exit is :quitting(_) { ui.quit() }
+}
+
+fn ask_or_quit(edit app: App, key: QuitKey) {
+  must_ask = app.exit is :staying and app.has_unsaved_corrections()
+  app.exit = if must_ask { :asking(key) } else { :quitting(key) }
 }
 
 fn footer(app: App, keys: Str) {
@@ -95,9 +110,7 @@ fn form_keys(edit app: App) {
   if ui.is_pressed(:char('w')) { app.read_chain() }
   if ui.is_pressed(:char('s')) { app.read_statement() }
   if ui.is_pressed(:char('?')) { app.mode = :reading(Page("Keys", help)) }
-  if ui.is_pressed(:char('q')) {
-    if app.has_unsaved_corrections() { app.mode = :confirming_quit } else { ui.quit() }
-  }
+  if ui.is_pressed(:char('q')) { ask_or_quit(edit app, :q) }
 }
 
 fn reader_keys(edit app: App) {

@@ -15,6 +15,7 @@ const left = "\x1b[D"
 const end = "\x1b[F"
 const page_down = "\x1b[6~"
 const escape = "\x1b"
+const ctrl_c = "\x03"
 
 type Counter { app: App, session: ui.Session }
 
@@ -176,7 +177,7 @@ test "s shows the statement, and ? the keys" {
   expect counter.press("q?").contains("Restore every entry") and not counter.session.has_quit()
 }
 
-test "q asks first, but only if there are corrections that no saved statement has" {
+test "q and Ctrl-C ask first, but only if there are corrections that no saved statement has" {
   (keys, asks) = each(
     ("", false),
     ("1\r", true),
@@ -186,8 +187,38 @@ test "q asks first, but only if there are corrections that no saved statement ha
     ("1\rs\rq\r\tA reason\r", true),
   )
   var counter = Counter()
-  expect counter.press(keys + "q").contains("Quit without saving?") == asks
+  expect counter.press(keys + each("q", ctrl_c)).contains("Quit without saving?") == asks
   expect counter.session.has_quit() == not asks
+}
+
+test "a half-typed figure alone doesn't make Ctrl-C ask" {
+  var counter = Counter()
+  _ = counter.press("25" + ctrl_c)
+  expect counter.session.has_quit()
+}
+
+test "Ctrl-C asks from anywhere, and after n or Esc she goes on as if it hadn't" {
+  (before, after) = each(
+    (down.repeat(20), down),
+    (down + "25", "\r"),
+    (down + "25" + left, "0\r"),
+    (down + "25\tLate" + left, "t\r"),
+    (down + "2x\r", "\x7f\r"),
+    ("R", "y"),
+    (right + right + end + "w" + page_down, down),
+    ("s" + page_down, "\r"),
+    ("?", "q"),
+  )
+  var asked = Counter(), undisturbed = Counter()
+  screen = undisturbed.press("+1000\r" + before)
+  _ = asked.press("+1000\r" + before)
+
+  // Nothing under the question gets a key.
+  expect asked.press(ctrl_c + each("", "7\t\rq" + down + page_down))
+    .contains("Quit without saving?")
+  expect asked.press(each("n", escape)) == screen
+  expect asked.press(after) == undisturbed.press(after)
+  expect asked.app == undisturbed.app and not asked.session.has_quit()
 }
 
 test "no keys, on any screen, crash the form or change what was filed" (
