@@ -1,4 +1,5 @@
 // These tests run the real main on a fake terminal. Time is simulated, so waiting takes no time.
+import file_details
 import sockets { FakeSignals }
 import system { FakeDisk, FakeEnv, FakeLog, FakeStdin, FakeStdout }
 import unix { FakeTerminal }
@@ -136,6 +137,24 @@ test "a case survives even if it has a statement's name, in the statements' fold
   Stdin.after(1s, "s\rqq")
   expect main() == 0 and io.exists("work/amendment-2.txt")
   expect Fs.files["work/amendment-1.txt"] == sample_json
+}
+
+fn mode_of(path: Path) -> Int? {
+  file_details.metadata(path, false).map(details => details.mode & 0o7777)
+}
+
+test "a statement in a shared folder is private, and the folder and earlier ones are left alone" {
+  run_as_written()
+  Fs.default_umask = 0o022
+  io.make_folders("shared")
+  file_details.chmod("shared", 0o775)
+  io.save("shared/amendment-1.txt", "earlier")
+  Env.arguments = ["case.json", "--out", "shared"]
+  Stdin.after(1s, "s\rqq")
+  expect main() == 0 and mode_of("shared") == 0o775
+  expect mode_of("shared/amendment-1.txt") == 0o644
+  expect io.read_text("shared/amendment-1.txt") == "earlier"
+  expect mode_of("shared/amendment-2.txt") == 0o600
 }
 
 test "a save that fails is reported, and the corrections still count as unsaved" {

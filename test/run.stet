@@ -2,6 +2,7 @@
 //
 // Keep this to starting, a key or two and quitting. Test whole screens with a ui.Session.
 import exec
+import file_details
 import io
 import net
 import settings
@@ -45,4 +46,7 @@ fn main() {
 
   saved = io.read_text("statements/amendment-1.txt")
   if not saved.contains("Salary and wages, 2021") { panic("the statement has no correction") }
+
+  details = file_details.metadata("statements/amendment-1.txt", false) else panic("it's gone")
+  if (details.mode & 0o777) != 0o600 { panic("the statement isn't private") }
 }
