@@ -2,7 +2,7 @@
 import io
 
 // Saves the text under the first free name, and returns that file. It never replaces a file, so no
-// choice of folder can harm a case or an earlier statement.
+// choice of folder can harm a case or an earlier statement. Only the officer can read the file.
 pub fn save_statement(folder: Path, text: Str) -> Path {
   io.make_folders(folder)
   var number = 0
@@ -12,7 +12,7 @@ pub fn save_statement(folder: Path, text: Str) -> Path {
     if io.exists(file) { continue }
 
     // Another counter may have taken the name since.
-    io.save_new(file, text) catch io.Error { reason: :exists, .. } { continue }
+    io.save_new_private(file, text) catch io.Error { reason: :exists, .. } { continue }
     return file
   }
 }

@@ -14,7 +14,7 @@ import ./case_file { Case, InvalidCase }
 import ./view
 
 // No file is ever replaced, changed or removed, so the filed figures are safe on disk too.
-claim never uses files except [files.read, io.make_folders, io.save_new]
+claim never uses files except [files.read, io.make_folders, io.save_new_private]
 
 // An amendment keeps its filed figures, and no key can swap it for one that has others.
 claim before Amendment.new(filed) {
@@ -38,7 +38,7 @@ const time_to_stop = 5s
 
 fn save(edit app: App, folder: Path) {
   // Corrections only count as saved once their statement's file has been written.
-  claim before App.mark_saved(_, _) { io.save_new returned _ }
+  claim before App.mark_saved(_, _) { io.save_new_private returned _ }
 
   file = archive.save_statement(folder, app.statement_text()) catch e {
     return app.mark_not_saved("{e.unquoted()}")
