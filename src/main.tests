@@ -32,6 +32,14 @@ fn was_on_screen(text: Str) -> Bool {
   false
 }
 
+// Returns what was on the screen when she quit, with each run of spaces as one.
+fn last_screen() -> Text {
+  (drawn, _) = Stdout.out.cut_bytes("\x1b[?1049l")
+  var terminal_screen = tui.Pane.new(80, 24, 0)
+  _ = terminal_screen.push(drawn)
+  terminal_screen.frame(0).text().words().list().join(" ")
+}
+
 test "q quits, and the terminal is put back" {
   // If the q were lost, the program would rightly keep running.
   run_as_written()
@@ -190,6 +198,16 @@ test "the README's example saves the whole statement for what she typed" {
   saved = io.read_text("statements/amendment-1.txt")
   expect saved == statement.write("Mere Tūhoro (made up)", amended)
   expect saved.contains("$700.00 more to pay")
+}
+
+test "after a save or any other action, r still brings back the figure that was filed" {
+  run_as_written()
+  action = each("s\rq", "sq", "wq", "a", "?q", "Rn", "qn", "\x03n", "\r\tLate\r")
+  Stdin.after(1s, set_2023_salary + action + "r")
+  Stdin.after(2s, "q")
+  expect main() == 0
+  expect last_screen().contains("No change to pay")
+  expect last_screen().contains("Salary and wages 0.00 0.00")
 }
 
 test "a wrong command line exits with 2" {
