@@ -47,15 +47,21 @@ fn save(edit app: App, folder: Path) {
   app.mark_saved("{file.display()}")
 }
 
+// Draws the screen, and handles every key.
+fn show(edit app: App, folder: Path) {
+  // No action changes the filed figures. App's own claim covers its methods, but no free function.
+  claim app.amendment.filed == old app.amendment.filed
+
+  view.show(edit app, (edit current) => save(edit current, folder))
+}
+
 // Takes over the terminal, runs the view until it ends, and then puts the terminal back.
 fn run_on_screen(edit app: App, folder: Path) -> ui.Ending {
   (ending, received) = terminal.full_screen(time_to_stop, screen => with ScreenIo = screen.io() {
     ui.run(
       edit app,
       ui.Options { theme: view.theme },
-      (edit draft, edit provider) => with ui.View = edit provider {
-        view.show(edit draft, (edit current) => save(edit current, folder))
-      },
+      (edit draft, edit provider) => with ui.View = edit provider { show(edit draft, folder) },
     )
   })
 
