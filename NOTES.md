@@ -1,7 +1,7 @@
 # Notes
 
 ## Open questions about the spec
-There are none.
+- **What if a shared folder can't keep a file private?** On a disk that ignores modes, such as FAT or many SMB mounts, the statement is still saved, with that disk's permissions, and the only warning is the library's, on standard error. On a Mac, the library refuses the save if the folder's access list would let others in, and she sees "Not saved". The alternatives are to refuse both, or to save both and warn her on the form.
 
 ## Rules that must always hold
 1. Each year is calculated under its own rules and rounding.
@@ -27,7 +27,7 @@ There are none.
 - An entry is from 0 to 99,999,999.99, or 0 to 99 children. A third decimal place or a misplaced comma, as in 12,50 or 0,500, is refused, and never rounded.
 - A reason is dropped when its entry is back at the filed figure.
 - The screen is laid out for 80 by 24 or more, and on a smaller one some text is cut short. The panel names three of the corrections that lead to a line, and counts the others. A notice names up to five years for a schedule, and otherwise counts them.
-- A new statement's file can be read and written only by the officer (mode 600), from the moment it exists. Folders and earlier statements keep their permissions.
+- A new statement's file can be read and written only by the officer (mode 600, unless her umask denies even her), from the moment it exists. Folders and earlier statements keep their permissions.
 - A saved statement never changes, even if she later restores the entries.
 - With corrections that aren't in the last statement that she saved, `q` on the form and Ctrl-C anywhere ask "Quit without saving?". A half-typed figure alone doesn't count. `n` or Esc returns her to where she was, with any half-typed figure and reason, and `y` or Ctrl-C quits. A signal ends the program without asking.
 - The exit code is 0 after `q`, or `q` and then `y`. It's 130 if Ctrl-C quit at once, opened the question or answered it, 1 if the case or the terminal can't be used, and 2 for a wrong command line.

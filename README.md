@@ -16,8 +16,9 @@ Mere left a year's rent off her 2022 return. Press → once and ↓ three times,
 | `r`, `R` | Restore this entry, or all of them |
 | `n`, `w` | Go to the next change, or read a line's whole chain of reasons |
 | `a` | Show every schedule, as for an expense that had no income |
-| `s` | Read the statement. Enter saves it as a new file in statements/, or in `--out FOLDER` |
-| `?`, `q` | List the keys, or quit |
+| `s` | Read the statement. Enter saves it as a new file in statements/, or in `--out FOLDER`, that only you can read |
+| `?` | List the keys |
+| `q`, Ctrl-C | Quit. Both ask first if there are unsaved corrections, and Ctrl-C works from any page or box |
 
 ## Case files
 Start from [cases/mere.json](cases/mere.json). It has a `taxpayer` and consecutive `years`, and may have an `opening_loss` and an `opening_rental_loss` that are brought into the first. Each year has:
@@ -32,17 +33,17 @@ These hold for every case and any series of corrections, in calls that return. B
 |-|-|
 | A case that loads has the file's own taxpayer, years, rules, entries and opening losses. Its years are consecutive, each has a balance, and every figure that the file gives is the one that's worked out. | Reading the file and decoding its JSON, and that every case that adds up is accepted |
 | Every calculated line, filed or revised, equals its formula under that year's own rates and rounding. | That the formulas are the right ones, apart from the losses below |
-| The form starts with the filed figures that were loaded, and none of its actions changes them. A correction changes no other entry and no earlier year. | Turning what she types into a correction |
-| The program never removes a file, and writes one only under a name that's free. On some shared folders, two counters that save at the same instant could both find a name free. Saving reports success only after a file has been written. | What's in that file, and asking before she quits |
+| The form starts with the filed figures that were loaded, and no key changes them, whichever functions it calls. A correction changes no other entry and no earlier year. | Turning what she types into a correction. The proof covers each call of `show` in src/main.stet, so carrying the form from one call to the next, in `main`, `run_on_screen` and the library's loop, is only tested |
+| The program never removes a file, and writes one only as a private file, under a name that's free. On some shared folders, two counters that save at the same instant could both find a name free. Saving reports success only after a file has been written. | What's in that file, that the disk gives it mode 600, and asking before she quits |
 | A carried loss is used only once. For ordinary and for ring-fenced losses, the amount used plus the amount still carried equals the opening loss plus the losses made, and what's carried is never negative. Before rounding, a year's taxable income is its income, less its allowed expenses and the losses brought in, plus the losses carried on. | The share of mortgage interest that's allowed, and what a loss does to the credits |
 | Whenever the entries are back at what was filed, every difference is exactly zero. | The keys that restore them |
-| The list of changes has just the lines that differ, in order and once each. Each calculated one has a cause. Its causes are exactly those inputs of its formula that changed, and they come earlier, so they lead back to a correction. | That the printed rule and working agree with the formula and the figure |
+| The list of changes has just the lines that differ, in order and once each. Each calculated one has a cause. Its causes are exactly those inputs of its formula that changed and had an effect, as NOTES.md defines that. They come earlier, so they lead back to a correction. | The order of a line's causes, and that the printed rule and working agree with the formula and the figure |
 | A line's chain has that line and just the changes that lead to it, in order and once each. In a chain or a statement, every step's causes are among the steps before it. | Printing the steps, and that each "[n]" names the right one |
 | The total to pay is all the revised balances less all the filed ones, and rightly says "more", "less" or "No change". The statement's table has each year's own balances and their change, and then their sums. Its losses left are just those carried out of the last year that changed. | Writing an amount in digits, and putting these in the title bar and on the page |
 | The form lists every line that has a filed or a revised figure other than 0, with the rest of its schedule. An optional schedule that has only zeros is listed only if she asks for them all. | Drawing the list and scrolling it, and announcing a new schedule |
 
 ## How the rest is tested
-The formulas are compared with hand-worked returns, and with a separate plain model in src/model.tests, on generated rules and corrections. Generated cases are also written as files and loaded, drawn on the form, and printed as statements that are read back figure by figure. Each printed rule is read back into a formula, and each printed working is worked out again from its own numbers. Generated notices, reasons and statements are checked to be drawn whole at 80 by 24. The keys, the dialogs and saving have examples, and the largest case, of 9,000 years, runs through the built program.
+The formulas are compared with hand-worked returns, and with a separate plain model in src/model.tests, on generated rules and corrections. Generated cases are also written as files and loaded, drawn on the form, and printed as statements that are read back figure by figure. Each printed rule is read back into a formula, and each printed working is worked out again from its own numbers. Generated notices, reasons and statements are checked to be drawn whole at 80 by 24. Every ASCII key is tried on the form, each page and each box, to see that none quits without asking. The keys, the dialogs and saving have examples, and the largest case, of 9,000 years, runs through the built program.
 
 Overflow, indexes and the range of each entry are checked as the program runs.
 
