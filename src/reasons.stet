@@ -73,6 +73,8 @@ pub fn chain(amended: Amendment, place: Place) -> List<Place> {
   while waiting.pop() is some(effect) {
     invariant found.has(place) and every step in waiting { found.has(step) }
     invariant every step in found { waiting.has(step) or has_causes_of(amended, step, found) }
+
+    // Nothing is found that doesn't lead to the line.
     invariant every step in found {
       step == place or leads_on(amended, step, leads_to.get(step), found)
     }
