@@ -1,7 +1,7 @@
 # Notes
 
 ## Open questions about the spec
-- **What if a shared folder can't keep a file private?** On a disk that ignores modes, such as FAT or many SMB mounts, the statement is still saved, with that disk's permissions, and the only warning is the library's, on standard error. On a Mac, the library refuses the save if the folder's access list would let others in, and she sees "Not saved". The alternatives are to refuse both, or to save both and warn her on the form.
+None.
 
 ## Rules that must always hold
 1. Each year is calculated under its own rules and rounding.
@@ -12,10 +12,13 @@
 6. Every calculated line that changes has at least one reason, every reason given had an effect, and following them always ends at a correction.
 7. No figure counts from a schedule that the officer can't see.
 8. No single key quits with unsaved corrections before asking her.
+9. The total is exactly the changes in balance plus the interest and penalties, and each overdue day counts once, at one rate.
+10. A year has a penalty only if the careless entries raised its balance, and its shortfall never exceeds its rise.
+11. Dates and marks change no worksheet figure, and restoring the entries brings interest and penalties to exactly zero.
 
 ## Other rules
 - A case whose filed figures don't follow from its rules is refused, since restoring the entries could then never bring the differences back to zero.
-- The worksheets borrow New Zealand's vocabulary, but are simplified and made up. There are no penalties, interest, levies, partner's income or time limit on amending.
+- The worksheets borrow New Zealand's vocabulary, but are simplified and made up. There are no levies, partner's income or time limit on amending.
 - A line's reasons are those of its changed inputs that had an effect, in the order of its formula. An input had no effect if switching it alone, between its filed and revised figures, leaves the line's rounded figure the same both times: with the line's other inputs as filed, and with them as revised. That goes by the year's own rules. So inputs that matter only together are both given.
 - An optional schedule is on the form when any of its filed or revised figures isn't 0.
 - A loss is used as early as it can be. It comes off net income, and then the rest is rounded.
@@ -25,9 +28,14 @@
 - The family and donation credits can be refunded. The earner credit is capped at the tax, and isn't given with a family credit.
 - Donations count only up to the taxable income.
 - An entry is from 0 to 99,999,999.99, or 0 to 99 children. A third decimal place or a misplaced comma, as in 12,50 or 0,500, is refused, and never rounded.
-- A reason is dropped when its entry is back at the filed figure.
+- A reason and a careless mark both survive a new figure, and are dropped when their entry is back at the filed one. Only a corrected entry can be marked, and only in a case with interest rates.
+- Every statement is as at a date, which starts as `--date` or else today's local date. A date is a real one, written YYYY-MM-DD, and may be before a due date or in the future. Enter in an empty date box keeps the date. Without `--date`, a time zone that the machine doesn't know is refused, and not taken as UTC.
+- An interest rate is in force from its date until the day before the next one's. Like every percent in a case, a rate or a penalty is from 0 to 100, with up to two decimal places.
+- Each year's change in balance bears simple interest for each day after its due date, up to and including the statement's date. A day bears 1/365 of the rate then in force, in leap years too: the underpaid rate for a rise, and the overpaid rate for a fall. The days are added up exactly, and the size is rounded once by that year's tax rounding and given the change's sign. Years aren't netted first.
+- A year's shortfall is its revised balance, less the greater of its filed balance and its balance with just the marked entries restored, and at least 0. So a careless entry can cause one in a later year. The penalty is that year's percent of it, by its tax rounding. It bears no interest, and doesn't depend on the date.
+- With rates, what's to pay includes the interest and penalties. The form then shows the date and both totals, and puts a ! on each marked entry and on its year's tab. Without rates, the date is shown only on the statement and in its box.
 - The screen is laid out for 80 by 24 or more, and on a smaller one some text is cut short. The panel names three of the corrections that lead to a line, and counts the others. A notice names up to five years for a schedule, and otherwise counts them.
 - A new statement's file can be read and written only by the officer (mode 600, unless her umask denies even her), from the moment it exists. Folders and earlier statements keep their permissions.
 - A saved statement never changes, even if she later restores the entries.
-- With corrections that aren't in the last statement that she saved, `q` on the form and Ctrl-C anywhere ask "Quit without saving?". A half-typed figure alone doesn't count. `n` or Esc returns her to where she was, with any half-typed figure and reason, and `y` or Ctrl-C quits. A signal ends the program without asking.
-- The exit code is 0 after `q`, or `q` and then `y`. It's 130 if Ctrl-C quit at once, opened the question or answered it, 1 if the case or the terminal can't be used, and 2 for a wrong command line.
+- While there are corrections, and they, their marks or the date differ from the last statement that she saved, `q` on the form and Ctrl-C anywhere ask "Quit without saving?". A half-typed figure or date alone doesn't count. `n` or Esc returns her to where she was, with anything half-typed, and `y` or Ctrl-C quits. A signal ends the program without asking.
+- The exit code is 0 after `q`, or `q` and then `y`. It's 130 if Ctrl-C quit at once, opened the question or answered it, 1 if the case, the terminal or the time zone can't be used, and 2 for a wrong command line.

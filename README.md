@@ -20,6 +20,8 @@ Mere left a year's rent off her 2022 return. Press → once and ↓ three times,
 | `?` | List the keys |
 | `q`, Ctrl-C | Quit. Both ask first if there are unsaved corrections, and Ctrl-C works from any page or box |
 
+A statement is private only where its folder can keep it so. On a disk that ignores modes, such as FAT or many SMB mounts, it's still saved, with that disk's permissions, and the form gives no warning. On a Mac, the save is refused if the folder's access list would let others in.
+
 ## Case files
 Start from [cases/mere.json](cases/mere.json). It has a `taxpayer` and consecutive `years`, and may have an `opening_loss` and an `opening_rental_loss` that are brought into the first. Each year has:
 - `year`, the four-digit year in which it ends.
