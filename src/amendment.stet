@@ -1,13 +1,16 @@
 // The filed returns, beside a revised copy that takes the officer's corrections.
+import time { Date }
 import ./formulas { same_entries }
 import ./lines { Line, Schedule }
 import ./money { Amount, Money }
 import ./returns { Place, Returns, only_enters, same_rules }
 
-// `notes` has the officer's reason for each correction that she gave one for.
+// `notes` has the officer's reason for each correction that she gave one for, and `date` is the day
+// that the statement is as at.
 pub type Amendment {
   pub readonly filed: Returns,
   pub readonly revised: Returns,
+  pub readonly date: Date,
   notes: Map<Place, Text> = Map(),
 }
   claim same_rules(@filed.years, @revised.years) and @filed.opening == @revised.opening
@@ -15,10 +18,10 @@ pub type Amendment {
   // The filed figures are never overwritten.
   claim every method { @filed == old @filed }
 
-pub fn Amendment.new(take filed: Returns) -> Amendment {
+pub fn Amendment.new(take filed: Returns, date: Date) -> Amendment {
   claim result.filed == old filed and result.revised == old filed
 
-  Amendment { filed, revised: filed }
+  Amendment { filed, revised: filed, date }
 }
 
 pub fn Amendment.year_count(self) -> Size { @filed.years.size }

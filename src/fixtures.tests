@@ -1,4 +1,5 @@
 // Rules and sheets that several modules' tests share.
+import time { Date }
 import ./amendment { Amendment }
 import ./case_file
 import ./lines { Line }
@@ -46,7 +47,11 @@ pub fn returns_of(entries: [List<(Line, Money)>]) -> Returns {
   Returns.new(0, 0, years)
 }
 
-pub fn sample() -> Amendment { Amendment.new(case_file.parse(sample_json).filed) }
+pub fn day(text: Str) -> Date { Date.parse(text) else panic("{text} isn't a date") }
+
+pub fn amendment_of(take filed: Returns) -> Amendment { Amendment(filed, day("2026-06-30")) }
+
+pub fn sample() -> Amendment { amendment_of(case_file.parse(sample_json).filed) }
 
 // Names a line of the sample, or of `returns_of`, by its year's number.
 pub fn at(number: Int, line: Line) -> Place { Place { year: number - 2021, line } }

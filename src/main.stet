@@ -1,4 +1,4 @@
-// amend CASE [--out FOLDER]
+// amend CASE [--out FOLDER] [--date YYYY-MM-DD]
 //
 // Opens a taxpayer's filed returns in a form, where an officer corrects them.
 import cli
@@ -6,6 +6,8 @@ import io
 import screen_io { ScreenIo }
 import system
 import terminal
+import time { Date }
+import zone
 import extra/term_ui as ui
 import ./amendment { Amendment }
 import ./app { App }
@@ -17,7 +19,7 @@ import ./view
 claim never uses files except [files.read, io.make_folders, io.save_new_private]
 
 // An amendment keeps its filed figures, and no key can swap it for one that has others.
-claim before Amendment.new(filed) {
+claim before Amendment.new(filed, _) {
   any case_file.parse(_) returned loaded { filed == loaded.filed }
 }
 
@@ -29,9 +31,12 @@ claim before App.new(_, amended) {
 data Options {
   case: cli.File,  // the filed returns, as JSON
   out: cli.File?,  // where to save statements, in place of ./statements
+  date: Date?,     // the statement's date, in place of today's
 }
 
-Options is cli.Cli { case as "CASE", out as "--out FOLDER" }
+Options is cli.Cli {
+  case as "CASE", out as "--out FOLDER", date as "--date YYYY-MM-DD"
+}
 
 // How long the program has to finish after a signal such as SIGTERM.
 const time_to_stop = 5s
@@ -74,13 +79,19 @@ fn load(path: Path) -> Case {
   case_file.parse(io.read(path) catch e { fail InvalidCase { message: "{e}" } })
 }
 
+fn today() -> Date { zone.local(system.time_zone()).to_local(Clock.now()).date }
+
 fn main() -> u8 {
   options = cli.read<Options>("amend") catch e { return cli.report(e) }
   loaded = load(options.case.path()) catch e {
     return io.report(1, "amend: can't load the case: {system.unquoted_line(e.message)}")
   }
 
-  var app = App(loaded.taxpayer, Amendment(loaded.filed))
+  date = (options.date else today()) catch e {
+    return io.report(1, "amend: can't tell today's date, so give --date: {e}")
+  }
+
+  var app = App(loaded.taxpayer, Amendment(loaded.filed, date))
   folder: Path = if options.out is some(out) { out.path() } else { "statements" }
   ending = run_on_screen(edit app, folder) catch e {
     return io.report(1, "amend: can't use the terminal: {e}")

@@ -1,4 +1,5 @@
 // These tests run the real main on a fake terminal. Time is simulated, so waiting takes no time.
+import clock { FakeClock }
 import file_details
 import sockets { FakeSignals }
 import system { FakeDisk, FakeEnv, FakeLog, FakeStdin, FakeStdout }
@@ -189,6 +190,7 @@ test "with a long folder, she's still told the statement's name, or why it wasn'
 
 test "the README's example saves the whole statement for what she typed" {
   run_as_written()
+  Env.arguments = ["case.json", "--date", "2026-06-30"]
   Stdin.after(1s, "\x1b[C" + "\x1b[B".repeat(3) + "18000\r14000\rs\rqq")
   expect main() == 0
 
@@ -214,4 +216,30 @@ test "a wrong command line exits with 2" {
   run_as_written()
   Env.arguments = []
   expect main() == 2
+}
+
+test "a date that isn't real, or isn't written YYYY-MM-DD, is a wrong command line" {
+  run_as_written()
+  date = each("30/06/2026", "2025-02-29", "2026-6-30", "20260630", "2026-06-30T00:00:00Z", "")
+  Env.arguments = ["case.json", "--date", date]
+  expect main() == 2
+}
+
+// The clock says 2027-03-01, at 09:00 UTC.
+test "without --date, the statement is as at today's local date" with Clock = FakeClock.new() {
+  run_as_written()
+  (time_zone, date) = each(("UTC", "2027-03-01"), ("HST10", "2027-02-28"))
+  Env.vars["TZ"] = time_zone
+  Stdin.after(1s, "s\rqq")
+  expect main() == 0
+  expect io.read_text("statements/amendment-1.txt").contains("(made up)\nas at {date}\n\n")
+}
+
+test "an unknown time zone is refused, unless the date is given" {
+  run_as_written()
+  Env.vars["TZ"] = "Pacific/Atlantis"
+  expect main() == 1 and Log.lines.any(line => line.contains("give --date"))
+  Env.arguments = ["case.json", "--date", "2026-06-30"]
+  Stdin.after(1s, "q")
+  expect main() == 0
 }

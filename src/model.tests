@@ -1,7 +1,7 @@
 // Cases for tests to generate, and a plain model of the worksheets, which works in whole cents and
 // calls none of the program's arithmetic.
 import ./amendment { Amendment }
-import ./fixtures { Cents }
+import ./fixtures { Cents, amendment_of }
 import ./lines { Line }
 import ./money { Money, Rounding }
 import ./returns { Place, Returns, Year, YearNumber }
@@ -26,7 +26,7 @@ pub data DrawnCorrection { year: u8, entry: u8, cents: Cents }
 
 pub fn DrawnCase.amended(self, corrections: [DrawnCorrection]) -> Amendment {
   entries = Line.all.filter(line => line.is_entry())
-  var corrected = Amendment(@filed())
+  var corrected = amendment_of(@filed())
   for correction in corrections {
     line = entries[Int(correction.entry) % entries.size]
     amount = if line.kind is :count {

@@ -15,7 +15,8 @@ const page_width = 77
 const caption_width = 13
 
 pub fn write(taxpayer: Str, amended: Amendment) -> Text {
-  var page = "AMENDMENT STATEMENT\nfor {printf.replace_control_chars(taxpayer)}\n\n"
+  var page = "AMENDMENT STATEMENT\nfor {printf.replace_control_chars(taxpayer)}\n"
+  page += "as at {amended.date}\n\n"
   page += balances(amended)
   page += "\n{amended.outcome()}. A negative balance is a refund.\n"
   for place in summary.losses_left(amended) {

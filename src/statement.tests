@@ -1,4 +1,4 @@
-import ./fixtures { Slip, at, sample, sample_after, sheet_of, usual_rules }
+import ./fixtures { Slip, amendment_of, at, sample, sample_after, sheet_of, usual_rules }
 import ./model { DrawnCase, DrawnCorrection, model_text }
 import ./returns { Returns, Year }
 import ./rules { Abatement, Band, FamilyCredit, Rules }
@@ -10,6 +10,7 @@ test "a statement has the balances, the corrections and a reason for each differ
   expect write("Mere", amended) == """
     AMENDMENT STATEMENT
     for Mere
+    as at 2026-06-30
 
     Balance to pay      Filed    Revised  Change
     2021              -966.00    -966.00    0.00
@@ -137,7 +138,7 @@ test "the largest income, rates and credits don't overflow" {
   }
 
   var amended =
-    Amendment(Returns(0, 0, [Year { number: 2021, rules: year_rules, sheet: sheet_of([]) }]))
+    amendment_of(Returns(0, 0, [Year { number: 2021, rules: year_rules, sheet: sheet_of([]) }]))
   for line in [Line.salary, :interest, :sales, :rents, :other_income, :donations] {
     amended.correct(at(2021, line), largest)
   }

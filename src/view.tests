@@ -1,5 +1,5 @@
 // A Session runs the view with no terminal.
-import ./fixtures { Cents, at, returns_of, sample }
+import ./fixtures { Cents, amendment_of, at, returns_of, sample }
 import ./amendment { Amendment }
 import ./lines { Line }
 import ./model { DrawnCase, DrawnCorrection, model_text }
@@ -66,12 +66,12 @@ test "the strip marks each year that has changed" {
 }
 
 test "the strip follows the chosen year through a long case" {
-  var counter = Counter(Amendment(returns_of(List.filled(40, []))), (40, 24))
+  var counter = Counter(amendment_of(returns_of(List.filled(40, []))), (40, 24))
   expect counter.press(right.repeat(20)).contains("‹ 2038 2039 2040 2041 2042 2043 ›")
 }
 
 test "the largest figures are shown in full" {
-  var counter = Counter(Amendment(returns_of(List.filled(20, [(:purchases, 99_999_999.99)]))))
+  var counter = Counter(amendment_of(returns_of(List.filled(20, [(:purchases, 99_999_999.99)]))))
   expect counter.press(right.repeat(19) + "\t\t\t\t").contains("1,999,999,999.80 1,999,999,999.80")
 }
 
@@ -316,27 +316,27 @@ test "each schedule is announced when an entry opens it, and she's led to what i
     (Line.children, "1", "Family credit schedule 2021", Line.family_received),
     (Line.salary, "24000", "Earner credit schedule 2021", Line.salary),
   )
-  var counter = Counter(Amendment(returns_of([[], []])))
+  var counter = Counter(amendment_of(returns_of([[], []])))
   counter.app.line = line
   expect counter.press("{figure}\r").contains("\nOpened: {opened}\n")
   expect counter.app.cursor() == at(2021, next)
 }
 
 test "one entry can open several schedules" {
-  var counter = Counter(Amendment(returns_of([[(:donations, 30)]])))
+  var counter = Counter(amendment_of(returns_of([[(:donations, 30)]])))
   expect counter.press("24000\r")
     .contains("Opened: Earner credit schedule 2021; Donation credit schedule 2021")
 }
 
 test "the last of three new schedules is announced too" {
-  var counter = Counter(Amendment(returns_of([[(:donations, 30)]])))
+  var counter = Counter(amendment_of(returns_of([[(:donations, 30)]])))
   screen = counter.press(down.repeat(3) + "24000\r").replace("\n", " ")
   expect screen.contains("Earner credit schedule 2021; Donation credit schedule 2021")
 }
 
 test "a schedule that opens in many years is announced with their count" {
   (count, years) = each((5, "2021, 2022, 2023, 2024, 2025"), (6, "in 6 years from 2021"))
-  var counter = Counter(Amendment(returns_of(List.filled(count, []))))
+  var counter = Counter(amendment_of(returns_of(List.filled(count, []))))
   expect counter.press(down.repeat(5) + "1\r").contains("\nOpened: Loss schedule {years}\n")
 }
 
@@ -371,7 +371,8 @@ test "a correction's notice is shown whole, with her line, however many years it
   year_count: u8,
   entries: List<(u8, Cents)>,
 ) {
-  var counter = Counter(Amendment(returns_of(List.filled(Int(year_count) + 1, [(:donations, 30)]))))
+  var counter =
+    Counter(amendment_of(returns_of(List.filled(Int(year_count) + 1, [(:donations, 30)]))))
   amounts = Line.all.filter(line => line.kind is :amount)
   _ = counter.press("a")
   for (choice, cents) in entries.first_items(4) {
