@@ -16,6 +16,7 @@ Mere left a year's rent off her 2022 return. Press → once and ↓ three times,
 | `r`, `R` | Restore this entry, or all of them |
 | `n`, `w` | Go to the next change, or read a line's whole chain of reasons |
 | `a` | Show every schedule, as for an expense that had no income |
+| `d` | Change the date that the statement is as at. It starts as `--date YYYY-MM-DD`, or else today's local date |
 | `s` | Read the statement. Enter saves it as a new file in statements/, or in `--out FOLDER`, that only you can read |
 | `?` | List the keys |
 | `q`, Ctrl-C | Quit. Both ask first if there are unsaved corrections, and Ctrl-C works from any page or box |

@@ -56,6 +56,8 @@ pub fn Amendment.restore_all(edit self) {
   @notes.clear()
 }
 
+pub fn Amendment.set_date(edit self, date: Date) { @date = date }
+
 pub fn Amendment.note(self, place: Place) -> Str { @notes.get(place) else "" }
 
 pub fn Amendment.difference(self, place: Place) -> Money {

@@ -1,4 +1,5 @@
 // The state of the form, and what the officer can do to it. It knows nothing about the screen.
+import time { Date }
 import ./amendment { Amendment }
 import ./lines { Line, Schedule }
 import ./reasons
@@ -12,6 +13,8 @@ const max_years_named = 5
 // A correction that's still being typed.
 pub data Draft { place: Place, figure: Text, note: Text, problem: Text = "" }
 
+pub data DateDraft { text: Text = "", problem: Text = "" }
+
 // The lines are shared, since the state is copied for each key.
 pub data Page { title: Text, lines: Frozen<List<Text>> }
 
@@ -22,6 +25,7 @@ pub fn Page.new(title: Str, text: Str) -> Page {
 pub type Mode =
   | browsing
   | correcting(Draft)
+  | changing_date(DateDraft)
   | reading(Page)
   | reading_statement(Page)
   | confirming_restore_all
@@ -159,6 +163,22 @@ pub fn App.restore(edit self) {
 pub fn App.restore_all(edit self) {
   @amendment.restore_all()
   @notice = "Every entry is as it was filed."
+}
+
+// A date that's refused stays in its box, to be mended. A blank keeps the one that it has.
+pub fn App.apply_date(edit self, draft: DateDraft) {
+  text = draft.text.trim()
+  if not text.is_empty() {
+    date = Date.parse(text) else {
+      @mode = :changing_date(DateDraft { ..draft, problem: "Type a real date, as YYYY-MM-DD." })
+      return
+    }
+
+    @amendment.set_date(date)
+  }
+
+  @mode = :browsing
+  @notice = "The statement is as at {@amendment.date}."
 }
 
 pub fn App.read_chain(edit self) {

@@ -1,7 +1,7 @@
 // The boxes that open over the form.
 import extra/term_ui as ui
 import extra/tui { Style }
-import ./app { App, Draft, QuitKey }
+import ./app { App, DateDraft, Draft, QuitKey }
 
 pub fn correction(edit app: App, take draft: Draft) {
   place = draft.place
@@ -17,6 +17,20 @@ pub fn correction(edit app: App, take draft: Draft) {
 
     app.mode = :correcting(draft)
     if is_figure_entered or is_note_entered { app.apply(draft) }
+    if ui.is_pressed(:escape) { app.mode = :browsing }
+  })
+}
+
+pub fn date(edit app: App, take draft: DateDraft) {
+  ui.dialog("date", "The statement's date", width: :fixed(44), () => {
+    ui.label("Now as at {app.amendment.date}")
+    ui.label("")
+    is_entered = field("Date", edit draft.text, "YYYY-MM-DD")
+    ui.label(draft.problem, style: Style { color: :red, bold: true })
+    ui.label("enter apply  esc cancel", style: Style { dim: true })
+
+    app.mode = :changing_date(draft)
+    if is_entered { app.apply_date(draft) }
     if ui.is_pressed(:escape) { app.mode = :browsing }
   })
 }

@@ -14,6 +14,7 @@ Moving
 
 Explaining
   w              Read why this line changed, from the correction onward
+  d              Change the date that the statement is as at
   s              Read the amendment statement, and then enter to save it
 
   q or ctrl-c    Quit

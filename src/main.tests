@@ -101,7 +101,7 @@ test "a signal doesn't wait for an answer" {
 
 test "no single key quits with unsaved corrections, on the form, a page or a box" {
   run_as_written()
-  Stdin.after(1s, "1\r" + each("", "2", "2\tL", "R", "w", "s", "?"))
+  Stdin.after(1s, "1\r" + each("", "2", "2\tL", "d2", "R", "w", "s", "?"))
   Stdin.after(2s, "{Char(u8(each(0..128)))}")
   Signals.after(3s, :term)
   _ = main()
@@ -204,7 +204,7 @@ test "the README's example saves the whole statement for what she typed" {
 
 test "after a save or any other action, r still brings back the figure that was filed" {
   run_as_written()
-  action = each("s\rq", "sq", "wq", "a", "?q", "Rn", "qn", "\x03n", "\r\tLate\r")
+  action = each("s\rq", "sq", "wq", "a", "d2027-01-01\r", "?q", "Rn", "qn", "\x03n", "\r\tLate\r")
   Stdin.after(1s, set_2023_salary + action + "r")
   Stdin.after(2s, "q")
   expect main() == 0

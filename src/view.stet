@@ -1,7 +1,7 @@
 // What the screen shows, and what each key does.
 import extra/term_ui as ui
 import extra/tui { Style }
-import ./app { App, Page, QuitKey }
+import ./app { App, DateDraft, Page, QuitKey }
 import ./dialogs
 import ./form
 import ./reader
@@ -49,6 +49,7 @@ pub fn show(edit app: App, save: fn(edit App)) {
   match copy app.mode {
     :browsing => form_keys(edit app)
     :correcting(draft) => dialogs.correction(edit app, draft)
+    :changing_date(draft) => dialogs.date(edit app, draft)
     :reading(_) => reader_keys(edit app)
     :reading_statement(_) => {
       if ui.is_pressed(:enter) { save(edit app) }
@@ -106,6 +107,7 @@ fn form_keys(edit app: App) {
 
   if ui.is_pressed(:char('r')) { app.restore() }
   if ui.is_pressed(:char('R')) { app.mode = :confirming_restore_all }
+  if ui.is_pressed(:char('d')) { app.mode = :changing_date(DateDraft {}) }
   if ui.is_pressed(:char('a')) { app.shows_all_schedules = not app.shows_all_schedules }
   if ui.is_pressed(:char('w')) { app.read_chain() }
   if ui.is_pressed(:char('s')) { app.read_statement() }

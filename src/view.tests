@@ -1,5 +1,5 @@
 // A Session runs the view with no terminal.
-import ./fixtures { Cents, amendment_of, at, returns_of, sample }
+import ./fixtures { Cents, amendment_of, at, day, returns_of, sample }
 import ./amendment { Amendment }
 import ./lines { Line }
 import ./model { DrawnCase, DrawnCorrection, model_text }
@@ -177,6 +177,30 @@ test "s shows the statement, and ? the keys" {
   expect counter.press("q?").contains("Restore every entry") and not counter.session.has_quit()
 }
 
+test "d changes the statement's date, and no figure" {
+  var counter = Counter()
+  expect counter.press("+1000\rd").contains("Now as at 2026-06-30")
+  before = counter.app.amendment
+  expect counter.press("2024-02-29\r").contains("The statement is as at 2024-02-29.")
+  expect counter.app.amendment.revised == before.revised
+  expect counter.press("s").contains("as at 2024-02-29")
+}
+
+test "a bad date stays in its box, to be mended" {
+  var counter = Counter()
+  typed = each("2025-02-29", "30/06/2026", "2026-6-30", "2026-06-301", "q")
+  screen = counter.press("d{typed}\r")
+  expect screen.contains("Date {typed}") and screen.contains("Type a real date, as YYYY-MM-DD.")
+  _ = counter.press("\x7f".repeat(typed.size) + "2025-02-28\r")
+  expect counter.app.mode is :browsing and counter.app.amendment.date == day("2025-02-28")
+}
+
+test "Esc or an empty box leaves the date as it was" {
+  var counter = Counter()
+  _ = counter.press("d" + each("2025-02-29\r" + escape, "2025-02-28" + escape, "\r"))
+  expect counter.app.mode is :browsing and counter.app.amendment == sample()
+}
+
 test "q and Ctrl-C ask first, but only if there are corrections that no saved statement has" {
   (keys, asks) = each(
     ("", false),
@@ -185,6 +209,9 @@ test "q and Ctrl-C ask first, but only if there are corrections that no saved st
     ("1\rs\rq", false),
     ("1\rs\rq2\r", true),
     ("1\rs\rq\r\tA reason\r", true),
+    ("d2026-07-01\r", false),
+    ("1\rs\rqd2026-07-01\r", true),
+    ("1\rs\rqd2026-07-01\rd2026-06-30\r", false),
   )
   var counter = Counter()
   expect counter.press(keys + each("q", ctrl_c)).contains("Quit without saving?") == asks
@@ -204,6 +231,7 @@ test "Ctrl-C asks from anywhere, and after n or Esc she goes on as if it hadn't"
     (down + "25" + left, "0\r"),
     (down + "25\tLate" + left, "t\r"),
     (down + "2x\r", "\x7f\r"),
+    ("d2026-07-1" + left, "0\r"),
     ("R", "y"),
     (right + right + end + "w" + page_down, down),
     ("s" + page_down, "\r"),
