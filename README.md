@@ -29,6 +29,8 @@ Start from [cases/mere.json](cases/mere.json). It has a `taxpayer` and consecuti
 - `rules`, as in [src/rules.stet](src/rules.stet). Leave out `family_credit` or `earner_credit` if the year has none. A rounding is `cents_down`, `nearest_cent`, `dollars_down` or `nearest_dollar`.
 - `filed`, with figures under their names in [src/lines.stet](src/lines.stet). An entry that's left out is 0. `balance` is required, and it and any other calculated lines have to match the rules.
 
+For interest and penalties, start from [cases/mere-with-interest.json](cases/mere-with-interest.json). Its `interest_rates` is a list of 1 to 100, each with `from`, `underpaid_percent` and `overpaid_percent`, whose dates strictly rise. Every year's `rules` then need `due` and `penalty_percent`, and without rates neither is allowed. `due` is after that year's 31 March, and not before the first rate's date.
+
 ## What's proved
 These hold for every case and any series of corrections, in calls that return. Beside each is where its proof stops.
 

@@ -1,12 +1,14 @@
 // Reads a taxpayer's filed returns from JSON, and refuses any that don't add up.
 import json { Json }
+import time { Date }
+import ./interest { InterestRate, Rates, max_rates }
 import ./lines { Line }
 import ./money { Amount, Money }
 import ./returns { Place, Returns, Year, YearNumber }
 import ./rules { Rules }
 import ./sheet { Sheet }
 
-pub data Case { taxpayer: Text, filed: Returns }
+pub data Case { taxpayer: Text, filed: Returns, rates: Rates? }
 
 pub data InvalidCase { message: Text }
 
@@ -14,6 +16,7 @@ data CaseFile is Json {
   taxpayer: Text,
   opening_loss: Amount = 0,
   opening_rental_loss: Amount = 0,
+  interest_rates: List<InterestRate>? = none,
   years: List<FiledYear>,
 }
 
@@ -62,6 +65,7 @@ pub fn parse(bytes: [u8]) -> Case {
   }
 
   if file.years.is_empty() { fail InvalidCase { message: "it has no years" } }
+  rates = file.checked_rates()
 
   var years = List<Year>()
   for filed in file.years {
@@ -70,12 +74,56 @@ pub fn parse(bytes: [u8]) -> Case {
       fail filed.invalid("expected the year after {last.number}")
     }
 
+    filed.check_terms(rates)
     years.push(filed.to_year())
   }
 
   worked = Returns.new(file.opening_loss, file.opening_rental_loss, years)
   for year, filed in file.years { filed.check_against(worked, year) }
-  Case { taxpayer: file.taxpayer, filed: worked }
+  Case { taxpayer: file.taxpayer, filed: worked, rates }
+}
+
+fn CaseFile.checked_rates(self) -> Rates? {
+  rates = try @interest_rates
+  if not 1 <= rates.size <= max_rates {
+    fail InvalidCase { message: "interest_rates: must have 1 to {max_rates} rates" }
+  }
+
+  for index in 1..rates.size {
+    previous = rates[index - 1].from
+    if rates[index].from <= previous {
+      fail InvalidCase {
+        message: "interest_rates[{index}].from: must be after the rate before it, from {previous}",
+      }
+    }
+  }
+
+  rates
+}
+
+// Checks the year's due date and penalty.
+fn FiledYear.check_terms(self, rates: Rates?) {
+  if rates is not some(listed) {
+    if @rules.due is not none { fail @invalid("due isn't allowed without interest_rates") }
+    if @rules.penalty_percent is not none {
+      fail @invalid("penalty_percent isn't allowed without interest_rates")
+    }
+
+    return
+  }
+
+  due = @rules.due else fail @invalid("due is missing, and interest_rates needs it")
+  if @rules.penalty_percent is none {
+    fail @invalid("penalty_percent is missing, and interest_rates needs it")
+  }
+
+  year_end = Date { year: @year, month: 3, day: 31 }
+  if due <= year_end { fail @invalid("due is {due}, but must be after {year_end}") }
+
+  // Otherwise an overdue day could have no rate.
+  if due < listed[0].from {
+    fail @invalid("due is {due}, which is before the first interest rate, from {listed[0].from}")
+  }
 }
 
 fn FiledYear.to_year(self) -> Year {

@@ -1,11 +1,17 @@
-import ./fixtures { sample_json }
+import ./fixtures { day, interest_sample_json, sample_json }
 import ./model { DrawnCase, model_balance }
 
+const accepted = "it was accepted"
+
+fn verdict(file: [u8]) -> Text {
+  _ = parse(file) catch e { return e.message }
+  accepted
+}
+
 // Returns why the sample is refused once this part of it is replaced.
-fn refusal(part: Str, replacement: Str) -> Text {
-  expect sample_json.contains(part)
-  _ = parse(sample_json.replace(part, replacement)) catch e { return e.message }
-  "it was accepted"
+fn refusal(part: Str, replacement: Str, sample: [u8] = sample_json) -> Text {
+  expect sample.contains(part)
+  verdict(sample.replace(part, replacement))
 }
 
 test "the sample loads, with the figures that were filed" {
@@ -95,7 +101,8 @@ fn file_of(drawn: DrawnCase) -> CaseFile {
 }
 
 test "a case that adds up is accepted, and read as it was written" (drawn: DrawnCase) {
-  expect parse(json.encode(file_of(drawn))) == Case { taxpayer: "Hemi", filed: drawn.filed() }
+  expect parse(json.encode(file_of(drawn)))
+    == Case { taxpayer: "Hemi", filed: drawn.filed(), rates: none }
 }
 
 test "a case that's a cent out, in any year, is refused" (
@@ -109,4 +116,87 @@ test "a case that's a cent out, in any year, is refused" (
     file.years[year].filed[name] += if is_over { 0.01 } else { -0.01 }
     expect parse(json.encode(file)) fails InvalidCase { .. }
   }
+}
+
+// The rest of this file changes the second sample, which has interest rates.
+
+fn interest_file() -> CaseFile { json.decode_strict<CaseFile>(interest_sample_json) }
+
+fn verdict_with_rates(take interest_rates: List<InterestRate>?) -> Text {
+  verdict(json.encode(CaseFile { ..interest_file(), interest_rates }))
+}
+
+test "the second sample is the first, with rates, due dates and penalties" {
+  loaded = parse(interest_sample_json)
+  expect loaded.rates == [
+    InterestRate { from: day("2020-05-08"), underpaid_percent: 7, overpaid_percent: 0 },
+    InterestRate { from: day("2023-08-29"), underpaid_percent: 10.91, overpaid_percent: 4.67 },
+    InterestRate { from: day("2025-05-08"), underpaid_percent: 9.89, overpaid_percent: 3.27 },
+  ]
+
+  for index, year in parse(sample_json).filed.years {
+    year_rules = Rules {
+      ..year.rules,
+      due: day("{year.number + 1}-02-07"),
+      penalty_percent: if year.number <= 2023 { 20 } else { 15 },
+    }
+
+    expect loaded.filed.years[index] == Year { ..year, rules: year_rules }
+  }
+}
+
+test "a case has 1 to 100 rates" {
+  count = each(0, 1, 100, 101)
+  dates = day("2020-01-01").through(day("2020-12-31"))
+  rates =
+    dates[..count].map(from => InterestRate { from, underpaid_percent: 1, overpaid_percent: 1 })
+  expect verdict_with_rates(rates)
+    == if count is 1 | 100 { accepted } else { "interest_rates: must have 1 to 100 rates" }
+}
+
+test "the rates' dates have to rise" {
+  expect refusal("2025-05-08", each("2023-08-29", "2023-08-28"), interest_sample_json)
+    == "interest_rates[2].from: must be after the rate before it, from 2023-08-29"
+  expect refusal("2025-05-08", "2023-08-30", interest_sample_json) == accepted
+}
+
+test "with rates, every year needs a due date and a penalty" {
+  var no_due = interest_file(), no_penalty = interest_file()
+  no_due.years[2].rules.due = none
+  no_penalty.years[2].rules.penalty_percent = none
+  expect verdict(json.encode(no_due)) == "in 2023, due is missing, and interest_rates needs it"
+  expect verdict(json.encode(no_penalty))
+    == "in 2023, penalty_percent is missing, and interest_rates needs it"
+}
+
+test "without rates, no year may have either" {
+  expect verdict_with_rates(none) == "in 2021, due isn't allowed without interest_rates"
+  expect refusal(
+    `"interest_allowed_percent": 50`,
+    `"interest_allowed_percent": 50, "penalty_percent": 0`,
+  ) == "in 2024, penalty_percent isn't allowed without interest_rates"
+}
+
+test "a year is due after its 31 March, and not before the first rate" {
+  expect refusal("2024-02-07", "2023-03-31", interest_sample_json)
+    == "in 2023, due is 2023-03-31, but must be after 2023-03-31"
+  expect refusal("2024-02-07", "2023-04-01", interest_sample_json) == accepted
+  expect refusal("2020-05-08", "2022-02-08", interest_sample_json)
+    == "in 2021, due is 2022-02-07, which is before the first interest rate, from 2022-02-08"
+  expect refusal("2020-05-08", "2022-02-07", interest_sample_json) == accepted
+}
+
+test "a bad date or percent is refused, with where it is" {
+  (part, replacement, path) = each(
+    ("2024-02-07", "2025-02-29", "years[2].rules.due"),
+    ("2024-02-07", "2024-2-7", "years[2].rules.due"),
+    ("2024-02-07", "2024-02-07T00:00:00Z", "years[2].rules.due"),
+    (`"2024-02-07"`, "19760", "years[2].rules.due"),
+    ("2023-08-29", "29/08/2023", "interest_rates[1].from"),
+    ("10.91", "-1", "interest_rates[1].underpaid_percent"),
+    ("4.67", "4.675", "interest_rates[1].overpaid_percent"),
+    (`, "overpaid_percent": 4.67`, "", "interest_rates[1]"),
+    (`"penalty_percent": 15`, `"penalty_percent": 101`, "years[3].rules.penalty_percent"),
+  )
+  expect refusal(part, replacement, interest_sample_json).starts_with(path)
 }

@@ -10,6 +10,7 @@ import ./sheet { Sheet }
 
 // The filed figures in this case were worked out by a separate program.
 pub const sample_json: [u8] = embed "../cases/mere.json"
+pub const interest_sample_json: [u8] = embed "../cases/mere-with-interest.json"
 
 pub const usual_rules = Rules {
   bands: [Band { above: 0, percent: 10 }, Band { above: 20_000, percent: 30 }],

@@ -1,5 +1,6 @@
 // The rates, thresholds and rounding of one tax year.
 import json { Json }
+import time { Date }
 import ./money { Amount, Money, Percent, Rounding, Unrounded, percent_of }
 
 pub data Rules {
@@ -19,6 +20,10 @@ pub data Rules {
   // These are none in a year that has no such credit.
   family_credit: FamilyCredit? = none,
   earner_credit: EarnerCredit? = none,
+
+  // Every year has both of these if the case has interest rates, and otherwise none has either.
+  due: Date? = none,
+  penalty_percent: Percent? = none,
 }
 
 pub Rules is Json
