@@ -2,6 +2,7 @@
 import time { Date }
 import ./amendment { Amendment }
 import ./case_file
+import ./interest { Rates }
 import ./lines { Line }
 import ./money { Money }
 import ./returns { Place, Returns, Year }
@@ -53,6 +54,10 @@ pub fn day(text: Str) -> Date { Date.parse(text) else panic("{text} isn't a date
 pub fn amendment_of(take filed: Returns) -> Amendment { Amendment(filed, day("2026-06-30")) }
 
 pub fn sample() -> Amendment { amendment_of(case_file.parse(sample_json).filed) }
+
+pub fn sample_rates() -> Rates {
+  case_file.parse(interest_sample_json).rates else panic("the second sample has rates")
+}
 
 // Names a line of the sample, or of `returns_of`, by its year's number.
 pub fn at(number: Int, line: Line) -> Place { Place { year: number - 2021, line } }

@@ -1,7 +1,9 @@
 // Cases for tests to generate, and a plain model of the worksheets, which works in whole cents and
 // calls none of the program's arithmetic.
+import time { Date }
 import ./amendment { Amendment }
 import ./fixtures { Cents, amendment_of }
+import ./interest { InterestRate, Rates }
 import ./lines { Line }
 import ./money { Money, Rounding }
 import ./returns { Place, Returns, Year, YearNumber }
@@ -144,6 +146,61 @@ pub fn model_balance(year: DrawnYear, edit loss: Int, edit rental_loss: Int) -> 
   gifts = model_round(min(year.entry(:donations), taxable) * year.rates[4], credit_rounding)
   paid = year.entry(:tax_withheld) + year.entry(:provisional_tax) - year.entry(:family_received)
   tax - max(family, 0) - earner.clamp(0, tax) - gifts - paid
+}
+
+// Days are counted from the first rate's date.
+pub type DrawnDay = Int where 0 <= it <= 800
+
+pub data DrawnRate { extra_days: u8, underpaid: Hundredths, overpaid: Hundredths }
+
+// Each rate lasts for one day and its extra ones, except that the last never ends.
+pub type DrawnRates = List<DrawnRate> where 1 <= it.size <= 6
+
+// This is after the last drawn year has ended, and a leap day comes soon after it.
+pub fn drawn_date(day: Int) -> Date {
+  Date { year: 2027, month: 12, day: 1 }.plus_days(day) else panic("it's long before 9999")
+}
+
+pub fn to_rates(drawn: DrawnRates) -> Rates {
+  var rates = List<InterestRate>(), day = 0
+  for rate in drawn {
+    rates.push(InterestRate {
+      from: drawn_date(day),
+      underpaid_percent: money.Rate.units(rate.underpaid),
+      overpaid_percent: money.Rate.units(rate.overpaid),
+    })
+
+    day += 1 + Int(rate.extra_days)
+  }
+
+  rates
+}
+
+// Goes through the calendar a day at a time, and returns the percent that each overdue day bears.
+pub fn model_daily_rates(change: Int, rates: DrawnRates, due: Int, date: Int) -> List<Int> {
+  var daily = List<Int>(), current = 0, age = 0
+  for day in 0..=date {
+    rate = rates[current]
+    if day > due {
+      daily.push(if change > 0 { rate.underpaid } else { rate.overpaid })
+    }
+
+    age += 1
+    if age > rate.extra_days and current + 1 < rates.size {
+      current += 1
+      age = 0
+    }
+  }
+
+  daily
+}
+
+pub fn model_interest(change: Int, daily_rates: [Int], rounding: Rounding) -> Int {
+  step = if rounding is :cents_down | :nearest_cent { 1 } else { 100 }
+  divisor = 365 * 10_000 * step
+  product = daily_rates.sum(rate => change.abs() * rate)
+  goes_up = rounding is :nearest_cent | :nearest_dollar and 2 * (product % divisor) >= divisor
+  change.sign() * (product / divisor + Int(goes_up)) * step
 }
 
 // Writes an amount as the program should, without its formatting.

@@ -48,6 +48,13 @@ pub fn Rounding.apply(self, exact: Unrounded) -> Money {
   Money.units((exact.units + nudge) / @step * (@step / 10_000))
 }
 
+// Rounds a number of millionths of a dollar that may be too large for an Unrounded.
+pub fn Rounding.apply_wide(self, millionths: i128) -> Money {
+  require millionths >= 0
+
+  Money(Int(millionths / 1_000_000)) + @apply(Unrounded.units(Int(millionths % 1_000_000)))
+}
+
 pub fn percent_of(amount: Money, percent: Percent) -> Unrounded {
   Unrounded.units(amount.units * percent.units)
 }
