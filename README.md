@@ -14,6 +14,7 @@ Mere left a year's rent off her 2022 return. Press → once and ↓ three times,
 | ↑ ↓, ← →, Tab | Choose a line, a year or the next schedule |
 | A digit or Enter | Correct an entry, with a reason if you like. `+50` adds to it, and `-50` takes from it |
 | `r`, `R` | Restore this entry, or all of them |
+| `p` | Mark a corrected entry careless, or unmark it, in a case with interest rates. The form shows it with a `!` |
 | `n`, `w` | Go to the next change, or read a line's whole chain of reasons |
 | `a` | Show every schedule, as for an expense that had no income |
 | `d` | Change the date that the statement is as at. It starts as `--date YYYY-MM-DD`, or else today's local date |

@@ -1,16 +1,21 @@
 // The filed returns, beside a revised copy that takes the officer's corrections.
 import time { Date }
 import ./formulas { same_entries }
+import ./interest { Rates }
 import ./lines { Line, Schedule }
 import ./money { Amount, Money }
 import ./returns { Place, Returns, only_enters, same_rules }
 
+pub type MarkRefusal = no_rates | calculated | as_filed
+
 // `notes` has the officer's reason for each correction that she gave one for, and `date` is the day
-// that the statement is as at.
+// that the statement is as at. Without `rates`, there's neither interest nor a penalty.
 pub type Amendment {
   pub readonly filed: Returns,
   pub readonly revised: Returns,
+  pub readonly rates: Rates?,
   pub readonly date: Date,
+  pub readonly careless: Set<Place> = Set(),
   notes: Map<Place, Text> = Map(),
 }
   claim same_rules(@filed.years, @revised.years) and @filed.opening == @revised.opening
@@ -18,23 +23,24 @@ pub type Amendment {
   // The filed figures are never overwritten.
   claim every method { @filed == old @filed }
 
-pub fn Amendment.new(take filed: Returns, date: Date) -> Amendment {
+pub fn Amendment.new(take filed: Returns, take rates: Rates?, date: Date) -> Amendment {
   claim result.filed == old filed and result.revised == old filed
 
-  Amendment { filed, revised: filed, date }
+  Amendment { filed, revised: filed, rates, date }
 }
 
 pub fn Amendment.year_count(self) -> Size { @filed.years.size }
 
 pub fn Amendment.year_number(self, year: Size) -> Int { @filed.years[year].number }
 
-// An entry that's back at its filed figure is no longer a correction, so it has no note.
+// An entry that's back at its filed figure is no longer a correction, so it has no note or mark.
 pub fn Amendment.correct(edit self, place: Place, amount: Amount, note: Str = "") {
   require place.year < @year_count() and place.line.accepts(amount)
   claim only_enters(old @revised.years, @revised.years, place, amount)
   claim every year in 0..place.year { @revised.years[year] == (old @revised.years)[year] }
 
   @revised.enter(place, amount)
+  if amount == @filed.get(place) { @careless.swap_remove(place) }
   if note.is_empty() or amount == @filed.get(place) {
     _ = @notes.swap_remove(place)
   } else {
@@ -54,9 +60,27 @@ pub fn Amendment.restore_all(edit self) {
 
   @revised = @filed
   @notes.clear()
+  @careless.clear()
 }
 
 pub fn Amendment.set_date(edit self, date: Date) { @date = date }
+
+// Says why this line can't be marked careless, or returns none if it can.
+pub fn Amendment.mark_refusal(self, place: Place) -> MarkRefusal? {
+  require place.year < @year_count()
+
+  if @rates is none { return :no_rates }
+  if not place.line.is_entry() { return :calculated }
+  if not @has_changed(place) { return :as_filed }
+  none
+}
+
+pub fn Amendment.toggle_careless(edit self, place: Place) {
+  require place.year < @year_count()
+
+  if @mark_refusal(place) is some(refusal) { fail refusal }
+  if @careless.has(place) { @careless.swap_remove(place) } else { @careless.add(place) }
+}
 
 pub fn Amendment.note(self, place: Place) -> Str { @notes.get(place) else "" }
 

@@ -1,4 +1,4 @@
-import ./fixtures { Slip, at, sample, sample_after }
+import ./fixtures { Slip, at, interest_sample, sample, sample_after }
 
 test "income that was left off one year is taxed two years later, when the loss runs out" {
   var amended = sample()
@@ -34,6 +34,22 @@ test "a note lasts as long as its correction" {
   expect amended.note(at(2022, :interest)) == "Term deposit"
   amended.correct(at(2022, :interest), 84.20, "Term deposit")
   expect amended.note(at(2022, :interest)) == ""
+}
+
+test "a mark survives a new figure, but not the filed one" {
+  var amended = interest_sample()
+  place = at(2022, :interest)
+  amended.correct(place, 900)
+  amended.toggle_careless(place)
+  amended.correct(place, 0)
+  expect amended.careless.keys() == [place]
+  match each(0..3) {
+    0 => amended.correct(place, 84.20)
+    1 => amended.restore(place)
+    else => amended.restore_all()
+  }
+
+  expect amended == interest_sample()
 }
 
 test "restoring the entries, one by one or all at once, leaves no difference" (slips: List<Slip>) {

@@ -165,6 +165,23 @@ pub fn App.restore_all(edit self) {
   @notice = "Every entry is as it was filed."
 }
 
+pub fn App.toggle_careless(edit self) {
+  place = @cursor()
+  title = place.line.title
+  @amendment.toggle_careless(place) catch refusal {
+    @notice = match refusal {
+      :no_rates => "This case has no interest rates, so nothing can be marked careless."
+      :calculated => "{title} is calculated, so it can't be marked careless."
+      :as_filed => "{title} is as it was filed, so it can't be marked careless."
+    }
+
+    return
+  }
+
+  @notice =
+    "{title} is {if @amendment.careless.has(place) { "now" } else { "no longer" }} marked careless."
+}
+
 // A date that's refused stays in its box, to be mended. A blank keeps the one that it has.
 pub fn App.apply_date(edit self, draft: DateDraft) {
   text = draft.text.trim()

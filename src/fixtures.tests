@@ -51,12 +51,16 @@ pub fn returns_of(entries: [List<(Line, Money)>]) -> Returns {
 
 pub fn day(text: Str) -> Date { Date.parse(text) else panic("{text} isn't a date") }
 
-pub fn amendment_of(take filed: Returns) -> Amendment { Amendment(filed, day("2026-06-30")) }
+pub fn amendment_of(take filed: Returns) -> Amendment { Amendment(filed, none, day("2026-06-30")) }
 
 pub fn sample() -> Amendment { amendment_of(case_file.parse(sample_json).filed) }
 
 pub fn sample_rates() -> Rates {
   case_file.parse(interest_sample_json).rates else panic("the second sample has rates")
+}
+
+pub fn interest_sample() -> Amendment {
+  Amendment(case_file.parse(interest_sample_json).filed, sample_rates(), day("2026-06-30"))
 }
 
 // Names a line of the sample, or of `returns_of`, by its year's number.

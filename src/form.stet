@@ -8,6 +8,7 @@ import ./money
 import ./returns { Place }
 
 const min_figure_width = 11
+const careless_mark = "!"
 
 pub fn year_strip(app: App) {
   ui.with_size(height: :fixed(1), (columns, _) => {
@@ -24,9 +25,11 @@ pub fn year_strip(app: App) {
   })
 }
 
-// A year's tab has the change in its balance, or a star if only other lines have changed.
+// A year's tab has the change in its balance, or a star if only other lines have changed. It's
+// marked as a careless entry is if it has one, since her view has only one year's entries.
 fn year_tab(amended: Amendment, year: Size) -> Text {
-  number = amended.year_number(year)
+  has_careless = Line.all.any(line => amended.careless.has(Place { year, line }))
+  number = "{if has_careless { careless_mark } else { "" }}{amended.year_number(year)}"
   change = amended.difference(Place { year, line: :balance })
   if change != 0 { return " {number} {money.format_change(change)} " }
   if Line.all.any(line => amended.has_changed(Place { year, line })) { return " {number}* " }
@@ -90,8 +93,16 @@ fn heading(app: App, schedule: Schedule) {
 fn line_row(amended: Amendment, place: Place, is_selected: Bool, width: Size) {
   is_changed = amended.has_changed(place)
   mark = if place.line.is_entry() { "▸" } else { " " }
+
+  // Wide figures can crowd out the word, but never the mark in the margin.
+  title = if amended.careless.has(place) {
+    "{careless_mark}{mark} {place.line.title} (careless)"
+  } else {
+    " {mark} {place.line.title}"
+  }
+
   ui.row(style: Style { color: change_color(is_changed), reverse: is_selected }, () => {
-    cells(" {mark} {place.line.title}", amended.figure_texts(place), width)
+    cells(title, amended.figure_texts(place), width)
   })
 }
 

@@ -3,6 +3,7 @@ Correcting
   + or -         Add to the figure, or take from it
   r              Restore this entry to what was filed
   R              Restore every entry
+  p              Mark this correction careless (!), or unmark it
 
 Moving
   ↑ ↓            Choose a line

@@ -19,7 +19,7 @@ import ./view
 claim never uses files except [files.read, io.make_folders, io.save_new_private]
 
 // An amendment keeps its filed figures, and no key can swap it for one that has others.
-claim before Amendment.new(filed, _) {
+claim before Amendment.new(filed, _, _) {
   any case_file.parse(_) returned loaded { filed == loaded.filed }
 }
 
@@ -91,7 +91,7 @@ fn main() -> u8 {
     return io.report(1, "amend: can't tell today's date, so give --date: {e}")
   }
 
-  var app = App(loaded.taxpayer, Amendment(loaded.filed, date))
+  var app = App(loaded.taxpayer, Amendment(loaded.filed, loaded.rates, date))
   folder: Path = if options.out is some(out) { out.path() } else { "statements" }
   ending = run_on_screen(edit app, folder) catch e {
     return io.report(1, "amend: can't use the terminal: {e}")

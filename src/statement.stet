@@ -28,9 +28,7 @@ pub fn write(taxpayer: Str, amended: Amendment) -> Text {
 
   page += heading("What was corrected")
   for index, place in changes {
-    if place.line.is_entry() {
-      page += "[{index + 1}] {amended.name(place)}: {movement(amended, place)}\n"
-    }
+    if place.line.is_entry() { page += corrected_entry(amended, place, index + 1) }
   }
 
   page + steps(amended, changes)
@@ -72,6 +70,13 @@ fn balances(amended: Amendment) -> Text {
   }
 
   unicode.format_table(rows, [:left, :right, :right, :right])
+}
+
+fn corrected_entry(amended: Amendment, place: Place, number: Int) -> Text {
+  row = "[{number}] {amended.name(place)}: {movement(amended, place)}"
+  if not amended.careless.has(place) { return "{row}\n" }
+  marked = "{row}, careless"
+  if marked.char_count() <= page_width { "{marked}\n" } else { "{row},\n    careless\n" }
 }
 
 fn year_heading(amended: Amendment, year: Size) -> Text {

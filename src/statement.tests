@@ -1,4 +1,6 @@
-import ./fixtures { Slip, amendment_of, at, sample, sample_after, sheet_of, usual_rules }
+import ./fixtures {
+  Slip, amendment_of, at, interest_sample, sample, sample_after, sheet_of, usual_rules,
+}
 import ./model { DrawnCase, DrawnCorrection, model_text }
 import ./returns { Returns, Year }
 import ./rules { Abatement, Band, FamilyCredit, Rules }
@@ -91,6 +93,22 @@ test "a tax that never limited the earner credit isn't given as a reason for it"
         Because  [4] Income tax rose by 175.00
         and      [7] Credits due fell by 130.00
         Rule
+    """)
+}
+
+test "it says which corrections are careless, within the page's width" {
+  var amended = interest_sample()
+  amended.correct(at(2025, :salary), 99_999_999.99)
+  amended.correct(at(2025, :interest), 10)
+  amended.correct(at(2025, :rents), 20)
+  amended.toggle_careless(at(2025, :salary))
+  amended.toggle_careless(at(2025, :rents))
+  expect write("Mere", amended).contains("""
+    [1] Salary and wages, 2025: 31,000.00 → 99,999,999.99 (+99,968,999.99),
+        careless
+    [2] Interest received, 2025: 0.00 → 10.00 (+10.00)
+    [3] Rents received, 2025: 0.00 → 20.00 (+20.00), careless
+
     """)
 }
 

@@ -107,6 +107,7 @@ fn form_keys(edit app: App) {
 
   if ui.is_pressed(:char('r')) { app.restore() }
   if ui.is_pressed(:char('R')) { app.mode = :confirming_restore_all }
+  if ui.is_pressed(:char('p')) { app.toggle_careless() }
   if ui.is_pressed(:char('d')) { app.mode = :changing_date(DateDraft {}) }
   if ui.is_pressed(:char('a')) { app.shows_all_schedules = not app.shows_all_schedules }
   if ui.is_pressed(:char('w')) { app.read_chain() }

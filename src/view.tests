@@ -1,5 +1,5 @@
 // A Session runs the view with no terminal.
-import ./fixtures { Cents, amendment_of, at, day, returns_of, sample }
+import ./fixtures { Cents, amendment_of, at, day, interest_sample, returns_of, sample }
 import ./amendment { Amendment }
 import ./lines { Line }
 import ./model { DrawnCase, DrawnCorrection, model_text }
@@ -199,6 +199,63 @@ test "Esc or an empty box leaves the date as it was" {
   var counter = Counter()
   _ = counter.press("d" + each("2025-02-29\r" + escape, "2025-02-28" + escape, "\r"))
   expect counter.app.mode is :browsing and counter.app.amendment == sample()
+}
+
+// Goes to this line of a sample, and presses the keys there.
+fn Counter.press_at(edit self, number: Int, line: Line, keys: Str) -> Text {
+  @app.year = at(number, line).year
+  @app.line = line
+  @press(keys)
+}
+
+// Leaves her on the rents.
+fn Counter.enter_rent(edit self) -> Text {
+  _ = @press_at(2022, :rents, "18000\r14000\r")
+  @press_at(2022, :rents, "")
+}
+
+test "p marks a corrected entry and its year, or unmarks them" {
+  var counter = Counter(interest_sample())
+  expect counter.enter_rent().contains("p marks it careless")
+  var screen = counter.press("p")
+  expect screen.contains("!▸ Rents received (careless) 0.00 18,000.00 +18,000.00")
+  expect screen.contains("2021 !2022* 2023 +700.00") and screen.contains("now marked careless")
+  screen = counter.press("p")
+  expect not screen.has('!') and screen.contains("Rents received is no longer marked careless.")
+}
+
+test "a mark is still drawn beside the widest figures" {
+  var counter = Counter(interest_sample())
+  expect counter.press_at(2021, :tax_withheld, "99999999.99\rp")
+    .contains("!▸ PAYE and RWT withheld")
+}
+
+test "p on a line that's as filed or calculated, or without rates, only says why it can't" {
+  (amended, line, notice) = each(
+    (interest_sample(), Line.salary, "Salary and wages is as it was filed, so it can't be marked"),
+    (interest_sample(), Line.net_income, "Net income is calculated, so it can't be marked"),
+    (sample(), Line.rents, "This case has no interest rates, so nothing can be marked"),
+  )
+  var counter = Counter(amended)
+  _ = counter.enter_rent()
+  before = counter.app.amendment
+  expect counter.press_at(2022, line, "p").contains(notice) and counter.app.amendment == before
+}
+
+test "a mark or a date is unsaved until it's back as it was in the last statement" {
+  var counter = Counter(interest_sample())
+  _ = counter.enter_rent()
+  expect counter.press("s\rqpq").contains("Quit without saving?")
+  expect counter.press("npd2026-07-01\r" + ctrl_c).contains("Quit without saving?")
+  _ = counter.press("nd2026-06-30\rq")
+  expect counter.session.has_quit()
+}
+
+test "the order in which entries were marked doesn't make them unsaved" {
+  var counter = Counter(interest_sample())
+  _ = counter.press("1\rp" + down + "2\rps\rq")
+  _ = counter.press_at(2021, :salary, "ppq")
+  expect counter.session.has_quit()
 }
 
 test "q and Ctrl-C ask first, but only if there are corrections that no saved statement has" {

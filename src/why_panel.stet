@@ -40,7 +40,9 @@ fn entry(amended: Amendment, place: Place) {
   if not amended.note(place).is_empty() { item("Reason", amended.note(place)) }
   item(
     "Keys",
-    if amended.has_changed(place) {
+    if amended.mark_refusal(place) is none {
+      "r restores the filed figure, and p marks it careless or unmarks it."
+    } else if amended.has_changed(place) {
       "r restores the filed figure."
     } else {
       "Type the right figure, or + and what was left off."
