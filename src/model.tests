@@ -26,20 +26,20 @@ pub fn DrawnCase.filed(self) -> Returns {
 // Its numbers choose among the case's years and the entries, so that none is wasted.
 pub data DrawnCorrection { year: u8, entry: u8, cents: Cents }
 
-pub fn DrawnCase.amended(self, corrections: [DrawnCorrection]) -> Amendment {
+fn DrawnCorrection.apply(self, edit corrected: Amendment) -> Place {
   entries = Line.all.filter(line => line.is_entry())
+  line = entries[Int(@entry) % entries.size]
+  place = Place { year: Int(@year) % corrected.year_count(), line }
+  corrected.correct(
+    place,
+    if line.kind is :count { Money(@cents % 5) } else { Money.units(@cents) },
+  )
+  place
+}
+
+pub fn DrawnCase.amended(self, corrections: [DrawnCorrection]) -> Amendment {
   var corrected = amendment_of(@filed())
-  for correction in corrections {
-    line = entries[Int(correction.entry) % entries.size]
-    amount = if line.kind is :count {
-      Money(correction.cents % 5)
-    } else {
-      Money.units(correction.cents)
-    }
-
-    corrected.correct(Place { year: Int(correction.year) % @years.size, line }, amount)
-  }
-
+  for correction in corrections { _ = correction.apply(edit corrected) }
   corrected
 }
 
@@ -66,7 +66,7 @@ fn DrawnYear.band_starts(self) -> [Int; 3] {
 pub fn DrawnYear.to_year(self, number: YearNumber) -> Year {
   var figures = sheet.blank()
   for (line, cents) in @entries { figures.set(line, Money.units(cents)) }
-  figures.set(:children, Money(@children % 4))
+  figures.set(:children, Money(@children % 5))
   rates = @rates.map(rate => money.Rate.units(rate))
   family = FamilyCredit {
     first_child: Money.units(@credits[0]),
@@ -134,7 +134,7 @@ pub fn model_balance(year: DrawnYear, edit loss: Int, edit rental_loss: Int) -> 
   tax = model_round(product, tax_rounding)
   var family = 0, earner = 0
   if year.has_family_credit {
-    for child in 0..Int(year.children % 4) { family += year.credits[min(child, 1)] }
+    for child in 0..Int(year.children % 5) { family += year.credits[min(child, 1)] }
     family -= model_round(max(net - year.thresholds[2], 0) * year.rates[5], credit_rounding)
   }
 
@@ -201,6 +201,87 @@ pub fn model_interest(change: Int, daily_rates: [Int], rounding: Rounding) -> In
   product = daily_rates.sum(rate => change.abs() * rate)
   goes_up = rounding is :nearest_cent | :nearest_dollar and 2 * (product % divisor) >= divisor
   change.sign() * (product / divisor + Int(goes_up)) * step
+}
+
+// A case with rates. After each correction that's paired with true, she presses p.
+pub data DrawnAmendment {
+  case: DrawnCase,
+  rates: DrawnRates,
+  dues: [DrawnDay; 4],
+  penalties: [Hundredths; 4],
+  date: DrawnDay,
+  corrections: List<(DrawnCorrection, Bool)>,
+}
+
+pub fn DrawnAmendment.amended(self) -> Amendment {
+  plain = @case.filed()
+  var years = copy plain.years
+  for index in 0..years.size {
+    years[index].rules.due = drawn_date(@dues[index])
+    years[index].rules.penalty_percent = money.Rate.units(@penalties[index])
+  }
+
+  filed = Returns(plain.opening.get(:loss_carried), plain.opening.get(:rental_loss_carried), years)
+  var corrected = Amendment(filed, to_rates(@rates), drawn_date(@date))
+  for (correction, presses_p) in @corrections {
+    place = correction.apply(edit corrected)
+    if presses_p and corrected.has_changed(place) { corrected.toggle_careless(place) }
+  }
+
+  corrected
+}
+
+pub data ModelCharge {
+  filed: Int,
+  careful: Int,
+  revised: Int,
+  interest: Int,
+  shortfall: Int,
+  penalty: Int,
+}
+
+// Only the amendment's entries and marks are read.
+pub fn DrawnAmendment.model_charges(self, amended: Amendment) -> List<ModelCharge> {
+  all_filed = @case.model_balances(amended, _ => true)
+  all_careful = @case.model_balances(amended, place => amended.careless.has(place))
+  var found = List<ModelCharge>()
+  for year, revised in @case.model_balances(amended, _ => false) {
+    (filed, careful) = (all_filed[year], all_careful[year])
+    rounding = @case.years[year].roundings[1]
+    daily_rates = model_daily_rates(revised - filed, @rates, @dues[year], @date)
+    shortfall = max(min(revised - filed, revised - careful), 0)
+    found.push(ModelCharge {
+      filed,
+      careful,
+      revised,
+      interest: model_interest(revised - filed, daily_rates, rounding),
+      shortfall,
+      penalty: model_round(shortfall * @penalties[year], rounding),
+    })
+  }
+
+  found
+}
+
+fn DrawnCase.model_balances(self, amended: Amendment, is_restored: fn(Place) -> Bool) -> List<Int> {
+  var balances = List<Int>(), loss: Int = @opening_loss, rental_loss: Int = @opening_rental_loss
+  for year in 0..@years.size {
+    var entered = copy @years[year]
+    for line in Line.all {
+      place = Place { year, line }
+      if not line.is_entry() or is_restored(place) { continue }
+      cents = amended.revised.get(place).units
+      if line is :children {
+        entered.children = u8(cents / 100)
+      } else {
+        entered.entries.push((line, cents))
+      }
+    }
+
+    balances.push(model_balance(entered, edit loss, edit rental_loss))
+  }
+
+  balances
 }
 
 // Writes an amount as the program should, without its formatting.

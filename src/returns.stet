@@ -51,6 +51,8 @@ pub fn Returns.get(self, place: Place) -> Money {
   @years[place.year].sheet.get(place.line)
 }
 
+pub fn Returns.balances(self) -> List<Money> { @years.map(year => year.sheet.get(:balance)) }
+
 // An optional schedule is needed once any of its figures isn't 0.
 pub fn Returns.needs(self, year: Size, schedule: Schedule) -> Bool {
   require year < @years.size
@@ -75,6 +77,14 @@ pub fn Returns.enter(edit self, place: Place, amount: Amount) {
 
   @years[place.year].sheet.set(place.line, amount)
   work_out_from(place.year, edit @years, @opening)
+}
+
+// Works out every year again, with the other run's entries in just these places.
+pub fn Returns.with_entries_from(self, other: Returns, places: Set<Place>) -> Returns {
+  var years = copy @years
+  for place in places { years[place.year].sheet.set(place.line, other.get(place)) }
+  work_out_from(0, edit years, @opening)
+  Returns { opening: @opening, years }
 }
 
 fn work_out_from(first: Size, edit years: [Year], opening: Sheet) {
