@@ -141,37 +141,6 @@ pub fn Amendment.changes(self) -> List<Place> {
   changed
 }
 
-// Returns how much more there is to pay, over all the years.
-pub fn Amendment.total_difference(self) -> Money {
-  claim result.units == @revised.owed(@year_count()) - @filed.owed(@year_count())
-
-  var total: Money = 0
-  for year in 0..@year_count() { total += @difference(Place { year, line: :balance }) }
-  total
-}
-
-// Says what the amendment means for the taxpayer, in the title bar and the statement.
-pub fn Amendment.outcome(self) -> Text {
-  spec owed_before = @filed.owed(@year_count())
-  spec owed_now = @revised.owed(@year_count())
-  claim if owed_now == owed_before { result == "No change to pay" }
-  claim every amount: Money {
-    if amount > 0 and owed_now == owed_before + amount.units {
-      result == "${money.format(amount)} more to pay"
-    }
-  }
-
-  claim every amount: Money {
-    if amount > 0 and owed_now == owed_before - amount.units {
-      result == "${money.format(amount)} less to pay"
-    }
-  }
-
-  change = @total_difference()
-  if change == 0 { return "No change to pay" }
-  "${money.format(change.abs())} {if change > 0 { "more" } else { "less" }} to pay"
-}
-
 pub spec fn Amendment.has_figure(self, year: Size, line: Line) -> Bool {
   year < @year_count()
     and (@filed.years[year].sheet.get(line) != 0 or @revised.years[year].sheet.get(line) != 0)

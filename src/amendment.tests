@@ -1,3 +1,4 @@
+import ./charges
 import ./fixtures { Slip, at, interest_sample, sample, sample_after }
 
 test "income that was left off one year is taxed two years later, when the loss runs out" {
@@ -5,7 +6,7 @@ test "income that was left off one year is taxed two years later, when the loss 
   amended.correct(at(2021, :interest), 1_000)
   expect amended.difference(at(2021, :balance)) == 0 and amended.difference(at(2022, :balance)) == 0
   expect amended.difference(at(2023, :loss_used)) == -1_000
-  expect amended.total_difference() == 175
+  expect charges.totals(amended).to_pay() == 175_00
   expect amended.changes().last() == at(2023, :balance)
 }
 
@@ -61,5 +62,5 @@ test "restoring the entries, one by one or all at once, leaves no difference" (s
 
   all_at_once.restore_all()
   expect one_by_one == sample() and all_at_once == sample()
-  expect one_by_one.changes().is_empty() and one_by_one.total_difference() == 0
+  expect one_by_one.changes().is_empty() and charges.totals(one_by_one).to_pay() == 0
 }

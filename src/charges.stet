@@ -3,7 +3,7 @@
 import time { Date }
 import ./amendment { Amendment }
 import ./interest { Period }
-import ./money { Money, Percent, percent_of }
+import ./money { Money, Percent, WideCents, percent_of }
 import ./returns { Place }
 
 pub data Charge {
@@ -14,6 +14,46 @@ pub data Charge {
   careful_balance: Money,
   shortfall: Money = 0,
   penalty: Money = 0,
+}
+
+// What's owed for one year, or for all of them.
+pub data Totals { change: WideCents = 0, interest: WideCents = 0, penalty: WideCents = 0 }
+
+pub fn Totals.to_pay(self) -> WideCents { @change + @interest + @penalty }
+
+// Says what the amendment means for the taxpayer, in the title bar and the statement.
+pub fn Totals.outcome(self) -> Text {
+  spec owed = @change + @interest + @penalty
+  claim if owed == 0 { result == "No change to pay" }
+  claim every amount: WideCents {
+    if amount > 0 and owed == amount { result == "${money.format_wide(amount)} more to pay" }
+  }
+
+  claim every amount: WideCents {
+    if amount > 0 and owed == -amount { result == "${money.format_wide(amount)} less to pay" }
+  }
+
+  total = @to_pay()
+  if total == 0 { return "No change to pay" }
+  "${money.format_wide(total.abs())} {if total > 0 { "more" } else { "less" }} to pay"
+}
+
+pub fn add_up(years: [Charge]) -> Totals {
+  var sums = Totals {}
+  for charge in years {
+    sums.change += charge.change.units
+    sums.interest += charge.interest.units
+    sums.penalty += charge.penalty.units
+  }
+
+  sums
+}
+
+pub fn totals(amended: Amendment) -> Totals {
+  spec count = amended.year_count()
+  claim result.change == amended.revised.owed(count) - amended.filed.owed(count)
+
+  add_up(by_year(amended))
 }
 
 pub fn by_year(amended: Amendment) -> List<Charge> {

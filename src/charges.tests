@@ -84,3 +84,8 @@ test "each year's charge matches the model" (drawn: DrawnAmendment) {
 
   expect by_year(amended) == expected
 }
+
+test "interest can add up to more than Money holds" {
+  charge = Charge { change: 1, interest: 90_000_000_000_000, careful_balance: 0 }
+  expect add_up(List.filled(9_000, charge)).outcome() == "$810,000,000,000,009,000.00 more to pay"
+}

@@ -3,12 +3,27 @@ import extra/term_ui as ui
 import extra/tui { Run, Style }
 import ./amendment { Amendment }
 import ./app { App }
+import ./charges { Totals }
 import ./lines { Line, Schedule }
 import ./money
 import ./returns { Place }
 
 const min_figure_width = 11
 const careless_mark = "!"
+
+// This wraps if it has to, since a figure that's cut short would be misread.
+pub fn charges_row(amended: Amendment, totals: Totals) {
+  var parts: List<Text> = [
+    "As at {amended.date}",
+    "Interest {money.format_wide(totals.interest)}",
+    "Penalty {money.format_wide(totals.penalty)}",
+  ]
+  if not amended.careless.is_empty() {
+    parts.push("{amended.careless.size.with_commas()} careless ({careless_mark})")
+  }
+
+  ui.column(padding: (1, 0), () => ui.text(parts.join("   ")))
+}
 
 pub fn year_strip(app: App) {
   ui.with_size(height: :fixed(1), (columns, _) => {

@@ -7,6 +7,9 @@ pub type Money = Decimal(2)
 pub const max_amount: Money = 99_999_999.99
 pub type Amount = Money where 0 <= it <= max_amount
 
+// A total in cents. Interest on every year of the longest case can add up to more than Money holds.
+pub type WideCents = i128
+
 pub type Rate = Decimal(2)
 pub type Percent = Rate where 0 <= it <= 100
 
@@ -63,6 +66,15 @@ pub fn format(amount: Money) -> Text { amount.text().with_commas() }
 
 pub fn format_change(change: Money) -> Text {
   if change > 0 { "+{format(change)}" } else { format(change) }
+}
+
+pub fn format_wide(cents: WideCents) -> Text {
+  size = cents.abs()
+  "{if cents < 0 { "-" } else { "" }}{size / 100}.{Int(size % 100).zero_pad(2)}".with_commas()
+}
+
+pub fn format_wide_change(cents: WideCents) -> Text {
+  if cents > 0 { "+{format_wide(cents)}" } else { format_wide(cents) }
 }
 
 pub fn format_percent(percent: Percent) -> Text { "{percent.text().without_trailing_zeros()}%" }

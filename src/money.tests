@@ -17,6 +17,10 @@ test "an amount is written in full, with its sign" (high: i32, low: u16) {
   cents = Int(high) * 65_536 + low
   expect format(Money.units(cents)) == model_text(cents)
   expect format(Money.units(-cents)) == model_text(-cents)
+  expect format_wide(cents) == model_text(cents) and format_wide(-cents) == model_text(-cents)
 }
+
+expect format_wide(-5) == "-0.05" and format_wide_change(0) == "0.00"
+expect format_wide_change(45_000_000_000_000_000_001) == "+450,000,000,000,000,000.01"
 
 expect format_change(0.01) == "+0.01" and format_change(-0.01) == "-0.01"

@@ -1,3 +1,4 @@
+import ./charges
 import ./fixtures { Slip, at, sample, sample_after }
 import ./model { DrawnCase, DrawnCorrection }
 
@@ -29,7 +30,7 @@ test "inputs that matter only together are both causes" {
   var amended = sample()
   amended.correct(at(2022, :salary), 20_000)
   amended.correct(at(2022, :donations), 500)
-  expect amended.outcome() == "$2,056.39 more to pay"
+  expect charges.totals(amended).outcome() == "$2,056.39 more to pay"
   expect amended.figure_texts(at(2022, :donations_allowed)) == ["0.00", "500.00", "+500.00"]
   expect causes(amended, at(2022, :donations_allowed))
     == [at(2022, :donations), at(2022, :taxable_income)]

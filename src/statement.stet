@@ -3,6 +3,7 @@ import printf
 import unicode
 import unicode/wrapping
 import ./amendment { Amendment }
+import ./charges { Charge, Totals }
 import ./lines { Line, Schedule }
 import ./money
 import ./reasons
@@ -18,7 +19,9 @@ pub fn write(taxpayer: Str, amended: Amendment) -> Text {
   var page = "AMENDMENT STATEMENT\nfor {printf.replace_control_chars(taxpayer)}\n"
   page += "as at {amended.date}\n\n"
   page += balances(amended)
-  page += "\n{amended.outcome()}. A negative balance is a refund.\n"
+  yearly = charges.by_year(amended)
+  if amended.rates is not none { page += "\n" + charge_table(amended, yearly) }
+  page += "\n{charges.add_up(yearly).outcome()}. A negative balance is a refund.\n"
   for place in summary.losses_left(amended) {
     page += "{amended.name(place)}: {movement(amended, place)}\n"
   }
@@ -70,6 +73,26 @@ fn balances(amended: Amendment) -> Text {
   }
 
   unicode.format_table(rows, [:left, :right, :right, :right])
+}
+
+fn charge_table(amended: Amendment, yearly: [Charge]) -> Text {
+  var rows: List<List<Text>> = [["Year", "Change", "Interest", "Penalty", "Total"]]
+  for year, charge in yearly {
+    rows.push(charge_row("{amended.year_number(year)}", charges.add_up([charge])))
+  }
+
+  rows.push(charge_row("All", charges.add_up(yearly)))
+  unicode.format_table(rows, [:left, :right, :right, :right, :right])
+}
+
+fn charge_row(title: Str, owed: Totals) -> List<Text> {
+  [
+    title,
+    money.format_wide_change(owed.change),
+    money.format_wide_change(owed.interest),
+    money.format_wide(owed.penalty),
+    money.format_wide_change(owed.to_pay()),
+  ]
 }
 
 fn corrected_entry(amended: Amendment, place: Place, number: Int) -> Text {

@@ -1,7 +1,7 @@
 import ./fixtures {
   Slip, amendment_of, at, interest_sample, sample, sample_after, sheet_of, usual_rules,
 }
-import ./model { DrawnCase, DrawnCorrection, model_text }
+import ./model { DrawnAmendment, DrawnCase, DrawnCorrection, model_text }
 import ./returns { Returns, Year }
 import ./rules { Abatement, Band, FamilyCredit, Rules }
 
@@ -189,6 +189,13 @@ fn expected_balances(filed: Int, revised: Int) -> Text {
   "{model_text(filed)} {model_text(revised)} {signed(:balance, revised - filed)}"
 }
 
+fn expected_outcome(owed: Int) -> Text {
+  var outcome = "No change to pay"
+  if owed > 0 { outcome = "${model_text(owed)} more to pay" }
+  if owed < 0 { outcome = "${model_text(-owed)} less to pay" }
+  "{outcome}. A negative balance is a refund."
+}
+
 test "the top of a statement has every balance, the total and the losses left" (
   drawn: DrawnCase,
   corrections: List<DrawnCorrection>,
@@ -208,16 +215,7 @@ test "the top of a statement has every balance, the total and the losses left" (
   rows.push("All years {expected_balances(all_filed, all_revised)}")
   expect paragraphs[1].lines().map(row => row.words().list().join(" ")) == rows
 
-  var outcome = "No change to pay"
-  if all_revised > all_filed {
-    outcome = "${model_text(all_revised - all_filed)} more to pay"
-  }
-
-  if all_revised < all_filed {
-    outcome = "${model_text(all_filed - all_revised)} less to pay"
-  }
-
-  var below: List<Text> = ["{outcome}. A negative balance is a refund."]
+  var below: List<Text> = [expected_outcome(all_revised - all_filed)]
   last = 2020 + drawn.years.size
   for place in [at(last, :loss_carried), at(last, :rental_loss_carried)] {
     if cents(amended.filed, place) == cents(amended.revised, place) { continue }
@@ -225,6 +223,34 @@ test "the top of a statement has every balance, the total and the losses left" (
   }
 
   expect paragraphs[2] == below.join("\n")
+}
+
+fn expected_charges(change: Int, interest: Int, penalty: Int) -> Text {
+  total = signed(:balance, change + interest + penalty)
+  "{signed(:balance, change)} {signed(:balance, interest)} {model_text(penalty)} {total}"
+}
+
+test "with rates, a table of each year's charges comes before the one total" (
+  drawn: DrawnAmendment,
+) {
+  amended = drawn.amended()
+  page = write("Mere", amended)
+  var rows: List<Text> = ["Year Change Interest Penalty Total"]
+  var change = 0, interest = 0, penalty = 0
+  for index, year in drawn.model_charges(amended) {
+    rows.push(
+      "{2021 + index} {expected_charges(year.revised - year.filed, year.interest, year.penalty)}"
+    )
+    change += year.revised - year.filed
+    interest += year.interest
+    penalty += year.penalty
+  }
+
+  rows.push("All {expected_charges(change, interest, penalty)}")
+  paragraphs = page.split_text("\n\n").list()
+  expect paragraphs[2].lines().map(row => row.words().list().join(" ")) == rows
+  expect paragraphs[3].lines()[0] == expected_outcome(change + interest + penalty)
+  expect page.count(" to pay.") == 1
 }
 
 // `items` has each caption, such as "Because", with what follows it.

@@ -2,6 +2,7 @@
 import extra/term_ui as ui
 import extra/tui { Style }
 import ./app { App, DateDraft, Page, QuitKey }
+import ./charges { Totals }
 import ./dialogs
 import ./form
 import ./reader
@@ -33,7 +34,8 @@ pub fn show(edit app: App, save: fn(edit App)) {
     true
   })
 
-  title_bar(app)
+  totals = charges.totals(app.amendment)
+  title_bar(app, totals)
   if app.mode is :reading(page) {
     reader.show(page)
     footer(app, "↑↓ scroll  esc back")
@@ -41,6 +43,7 @@ pub fn show(edit app: App, save: fn(edit App)) {
     reader.show(page)
     footer(app, "↑↓ scroll  enter save  esc back")
   } else {
+    if app.amendment.rates is not none { form.charges_row(app.amendment, totals) }
     form.year_strip(app)
     form_and_reasons(edit app)
     footer(app, "←→ year  enter correct  r restore  w why  s statement  ? all keys  q quit")
@@ -74,10 +77,10 @@ fn footer(app: App, keys: Str) {
   ui.label(" {keys}", style: Style { dim: true })
 }
 
-fn title_bar(app: App) {
+fn title_bar(app: App, totals: Totals) {
   ui.row(style: Style { reverse: true, bold: true }, () => {
     ui.label(" Amendment for {app.taxpayer}", width: :fill)
-    ui.label(" {app.amendment.outcome()} ")
+    ui.label(" {totals.outcome()} ")
   })
 }
 

@@ -1,8 +1,9 @@
 // A Session runs the view with no terminal.
 import ./fixtures { Cents, amendment_of, at, day, interest_sample, returns_of, sample }
 import ./amendment { Amendment }
+import ./charges
 import ./lines { Line }
-import ./model { DrawnCase, DrawnCorrection, model_text }
+import ./model { DrawnAmendment, DrawnCase, DrawnCorrection, model_text }
 import ./money { Money }
 import ./reasons
 import ./returns { Place }
@@ -224,6 +225,87 @@ test "p marks a corrected entry and its year, or unmarks them" {
   expect not screen.has('!') and screen.contains("Rents received is no longer marked careless.")
 }
 
+fn expect_title(screen: Str, outcome: Str) {
+  expect screen.lines()[0] == "Amendment for Mere {outcome}"
+}
+
+test "the rent costs interest, and a penalty while it's marked" {
+  var counter = Counter(interest_sample())
+  var screen = counter.enter_rent()
+  expect_title(screen, "$874.67 more to pay")
+  expect screen.lines()[1] == "As at 2026-06-30 Interest 174.67 Penalty 0.00"
+  screen = counter.press("p")
+  expect_title(screen, "$1,014.67 more to pay")
+  expect screen.lines()[1] == "As at 2026-06-30 Interest 174.67 Penalty 140.00 1 careless (!)"
+
+  _ = counter.press("r")
+  screen = counter.press_at(2022, :rental_expenses, "r")
+  expect_title(screen, "No change to pay")
+  expect screen.lines()[1] == "As at 2026-06-30 Interest 0.00 Penalty 0.00"
+  screen = counter.enter_rent()
+  expect_title(screen, "$874.67 more to pay")
+  expect not screen.has('!')
+}
+
+test "the interest follows the date" {
+  var counter = Counter(interest_sample())
+  _ = counter.enter_rent()
+  for (date, interest) in [
+    ("2024-02-06", "0.00"),
+    ("2024-02-07", "0.00"),
+    ("2024-02-08", "0.20"),
+    ("2025-02-07", "76.57"),
+    ("2025-05-07", "95.20"),
+    ("2025-05-08", "95.39"),
+  ] {
+    expect counter.press("d{date}\r").contains("As at {date} Interest {interest} Penalty")
+  }
+
+  expect counter.press("d2025-02-29\r" + escape).contains("As at 2025-05-08 Interest 95.39")
+}
+
+test "moving income a year earlier costs interest and a penalty, though the tax is the same" {
+  var counter = Counter(interest_sample())
+  _ = counter.press_at(2024, :sales, "90700\r")
+  expect_title(counter.press(right + "62300\r"), "$145.15 more to pay")
+  expect_title(counter.press("p" + left + "p"), "$316.15 more to pay")
+}
+
+test "other corrections change what a careless one costs" {
+  var counter = Counter(interest_sample())
+  expect_title(
+    counter.press_at(2023, :salary, "5000\rp" + down + "1000\r"),
+    "$1,904.56 more to pay",
+  )
+  _ = counter.press("r")
+  expect_title(counter.press_at(2023, :other_expenses, "4000\r"), "$442.10 more to pay")
+  expect_title(counter.press("6000\r"), "$334.20 less to pay")
+}
+
+test "the largest salary, as at the last date, keeps its mark and is shown in full" {
+  var counter = Counter(interest_sample())
+  expect_title(counter.press("50000\rp"), "$7,999.09 more to pay")
+  screen = counter.press("99999999.99\rd9999-12-31\r")
+  expect_title(screen, "$26,079,708,026.86 more to pay")
+  expect screen.contains("!▸ Salary and wages")
+}
+
+test "without rates, the form has no interest or penalty" {
+  var counter = Counter()
+  screen = counter.enter_rent()
+  expect_title(screen, "$700.00 more to pay")
+  expect not screen.contains("As at") and not screen.contains("Penalty")
+}
+
+test "the form has the model's interest and penalties" (drawn: DrawnAmendment) {
+  amended = drawn.amended()
+  expected = drawn.model_charges(amended)
+  var counter = Counter(amended)
+  interest = model_text(expected.sum(year => year.interest))
+  penalty = model_text(expected.sum(year => year.penalty))
+  expect counter.press("").contains("As at {amended.date} Interest {interest} Penalty {penalty}")
+}
+
 test "a mark is still drawn beside the widest figures" {
   var counter = Counter(interest_sample())
   expect counter.press_at(2021, :tax_withheld, "99999999.99\rp")
@@ -368,7 +450,7 @@ test "the title bar has the total over all the years, however long the name" (
   var counter = Counter(amended)
   counter.app = App("Mere ".repeat(30), amended)
   for keys in ["", right, "s"] {
-    expect counter.press(keys).lines()[0].ends_with(" {amended.outcome()}")
+    expect counter.press(keys).lines()[0].ends_with(" {charges.totals(amended).outcome()}")
   }
 }
 
@@ -519,8 +601,12 @@ test "the panel has all of a line's rule, workings and causes, and leaves its ro
   expect_whole_panels(drawn.amended(corrections), (if is_wide { wide_screen } else { 80 }, 24))
 }
 
+test "the panel is still whole below the row of interest and penalties" (drawn: DrawnAmendment) {
+  expect_whole_panels(drawn.amended(), (80, 24))
+}
+
 test "the panel is whole even when every entry has been corrected" {
-  var amended = sample()
+  var amended = each(sample(), interest_sample())
   for year in 0..amended.year_count() {
     for index, line in Line.all {
       if line.is_entry() {
@@ -528,6 +614,8 @@ test "the panel is whole even when every entry has been corrected" {
           Place { year, line },
           if line.kind is :count { 9 } else { Money(900_000 - 20_000 * index) },
         )
+
+        if amended.rates is not none { amended.toggle_careless(Place { year, line }) }
       }
     }
   }
