@@ -5,7 +5,7 @@ import sockets { FakeSignals }
 import system { FakeDisk, FakeEnv, FakeLog, FakeStdin, FakeStdout }
 import unix { FakeTerminal }
 import extra/tui
-import ./fixtures { at, sample, sample_json }
+import ./fixtures { at, interest_sample_json, sample, sample_json }
 import ./statement
 
 fn disk_with_case() -> FakeDisk {
@@ -200,6 +200,23 @@ test "the README's example saves the whole statement for what she typed" {
   saved = io.read_text("statements/amendment-1.txt")
   expect saved == statement.write("Mere Tūhoro (made up)", amended)
   expect saved.contains("$700.00 more to pay")
+}
+
+test "with rates, the saved statement has the interest and the penalty as at --date" {
+  run_as_written()
+  Fs.files["case.json"] = copy interest_sample_json
+  Env.arguments = ["case.json", "--date", "2026-06-30"]
+  Stdin.after(1s, "\x1b[C" + "\x1b[B".repeat(3) + "18000\r14000\r\x1b[Dnps\rqq")
+  expect main() == 0
+  saved = io.read_text("statements/amendment-1.txt")
+  expect saved.contains("as at 2026-06-30") and saved.contains("$1,014.67 more to pay")
+  expect saved.contains("Rents received, 2022: 0.00 → 18,000.00 (+18,000.00), careless")
+}
+
+test "a case whose rates are wrong exits with 1" {
+  run_as_written()
+  Fs.files["case.json"] = interest_sample_json.replace("2024-02-07", "2023-03-31")
+  expect main() == 1 and Log.lines.any(line => line.contains("in 2023, due is 2023-03-31"))
 }
 
 test "after a save or any other action, r still brings back the figure that was filed" {

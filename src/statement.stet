@@ -1,9 +1,11 @@
 // The amendment statement, as plain text.
 import printf
+import time { Date }
 import unicode
 import unicode/wrapping
 import ./amendment { Amendment }
 import ./charges { Charge, Totals }
+import ./interest { Period, days_in_year }
 import ./lines { Line, Schedule }
 import ./money
 import ./reasons
@@ -34,7 +36,9 @@ pub fn write(taxpayer: Str, amended: Amendment) -> Text {
     if place.line.is_entry() { page += corrected_entry(amended, place, index + 1) }
   }
 
-  page + steps(amended, changes)
+  page += steps(amended, changes)
+  if amended.rates is none { return page }
+  page + interest_section(amended, yearly) + penalty_section(amended, yearly)
 }
 
 // Explains these changes in turn.
@@ -136,6 +140,73 @@ fn calculation(amended: Amendment, place: Place, numbers: Map<Place, Int>) -> Te
   text += item("Rule", wording.rule(amended.revised, place))
   text += item("Filed", wording.working(amended.filed, place))
   text + item("Revised", wording.working(amended.revised, place))
+}
+
+fn interest_section(amended: Amendment, yearly: [Charge]) -> Text {
+  var text = ""
+  for year, charge in yearly {
+    if charge.change != 0 { text += interest_working(amended, year, charge) }
+  }
+
+  if text.is_empty() { text } else { heading("Interest") + text }
+}
+
+fn interest_working(amended: Amendment, year: Size, charge: Charge) -> Text {
+  size = money.format(charge.change.abs())
+  rounding = amended.filed.years[year].rules.tax_rounding
+  (fault, effect) = if charge.change > 0 {
+    ("underpaid", "charged")
+  } else {
+    ("overpaid", "credited")
+  }
+
+  overdue = charges.overdue_periods(amended, year).map(period => period_text(period))
+
+  var text = "\n{amended.year_number(year)}: {size} was {fault}\n"
+  text += item("Due", "{charges.due(amended, year)}")
+  text += item(
+    "Days",
+    if overdue.is_empty() { "None overdue as at {amended.date}" } else { overdue.join("\n") },
+  )
+  text += item(
+    "Rule",
+    "{size} × days × percent ÷ {days_in_year}, added up over the rates,\n{rounding.description}, and {effect}",
+  )
+  text + item("Interest", money.format_change(charge.interest))
+}
+
+fn period_text(period: Period) -> Text {
+  dates = "{Date.from_day_number(period.first)} to {Date.from_day_number(period.last)}"
+  "{dates}: {period.days().with_noun("day")} at {money.format_percent(period.percent)}"
+}
+
+fn penalty_section(amended: Amendment, yearly: [Charge]) -> Text {
+  var text = ""
+  for year, charge in yearly {
+    if charge.shortfall > 0 { text += penalty_working(amended, year, charge) }
+  }
+
+  if text.is_empty() { text } else { heading("Penalties") + text }
+}
+
+fn penalty_working(amended: Amendment, year: Size, charge: Charge) -> Text {
+  balance = Place { year, line: :balance }
+  shortfall = money.format(charge.shortfall)
+  percent = money.format_percent(charges.penalty_percent(amended, year))
+  rounding = amended.filed.years[year].rules.tax_rounding
+
+  var text = "\n{amended.year_number(year)}: a shortfall of {shortfall}\n"
+  text += item("Filed", money.format(amended.filed.get(balance)))
+  text += item(
+    "Careful",
+    "{money.format(charge.careful_balance)}, with just the careless entries restored",
+  )
+  text += item("Revised", money.format(amended.revised.get(balance)))
+  text += item("Rule", "Revised balance − the greater of the other two")
+  text + item(
+    "Penalty",
+    "{percent} × {shortfall}, {rounding.description} → {money.format(charge.penalty)}",
+  )
 }
 
 fn item(caption: Str, content: Str) -> Text {

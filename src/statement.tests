@@ -1,7 +1,9 @@
 import ./fixtures {
-  Slip, amendment_of, at, interest_sample, sample, sample_after, sheet_of, usual_rules,
+  Slip, amendment_of, at, day, interest_sample, sample, sample_after, sheet_of, usual_rules,
 }
-import ./model { DrawnAmendment, DrawnCase, DrawnCorrection, model_text }
+import ./model {
+  DrawnAmendment, DrawnCase, DrawnCorrection, drawn_date, model_daily_rates, model_text,
+}
 import ./returns { Returns, Year }
 import ./rules { Abatement, Band, FamilyCredit, Rules }
 
@@ -110,6 +112,66 @@ test "it says which corrections are careless, within the page's width" {
     [3] Rents received, 2025: 0.00 → 20.00 (+20.00), careless
 
     """)
+}
+
+test "with rates, it has the table, and the workings of the interest and the penalty" {
+  var amended = interest_sample()
+  amended.correct(at(2023, :salary), 5_000)
+  amended.toggle_careless(at(2023, :salary))
+  amended.correct(at(2023, :interest), 1_000)
+  amended.correct(at(2025, :sales), 62_300)
+  page = write("Mere", amended)
+  expect page.contains("""
+    Year     Change  Interest  Penalty      Total
+    2021       0.00      0.00     0.00       0.00
+    2022       0.00      0.00     0.00       0.00
+    2023  +1,356.00   +338.36   210.20  +1,904.56
+    2024       0.00      0.00     0.00       0.00
+    2025  -1,140.00    -14.60     0.00  -1,154.60
+    All     +216.00   +323.76   210.20    +749.96
+
+    $749.96 more to pay.
+    """)
+  expect page.ends_with("""
+
+    Interest
+    ========
+
+    2023: 1,356.00 was underpaid
+        Due      2024-02-07
+        Days     2024-02-08 to 2025-05-07: 455 days at 10.91%
+                 2025-05-08 to 2026-06-30: 419 days at 9.89%
+        Rule     1,356.00 × days × percent ÷ 365, added up over the rates,
+                 rounded down to the cent, and charged
+        Interest +338.36
+
+    2025: 1,140.00 was overpaid
+        Due      2026-02-07
+        Days     2026-02-08 to 2026-06-30: 143 days at 3.27%
+        Rule     1,140.00 × days × percent ÷ 365, added up over the rates,
+                 rounded to the nearest cent, and credited
+        Interest -14.60
+
+    Penalties
+    =========
+
+    2023: a shortfall of 1,051.00
+        Filed    1,009.60
+        Careful  1,314.60, with just the careless entries restored
+        Revised  2,365.60
+        Rule     Revised balance − the greater of the other two
+        Penalty  20% × 1,051.00, rounded down to the cent → 210.20
+
+    """)
+}
+
+test "a year that isn't overdue still has its due date and rounding" {
+  var amended = interest_sample()
+  amended.correct(at(2023, :salary), 1_000)
+  amended.set_date(day("2024-02-07"))
+  page = write("Mere", amended)
+  expect page.contains("Due      2024-02-07\n    Days     None overdue as at 2024-02-07\n")
+  expect page.ends_with("rounded down to the cent, and charged\n    Interest 0.00\n")
 }
 
 test "with nothing corrected, it says so" {
@@ -251,6 +313,65 @@ test "with rates, a table of each year's charges comes before the one total" (
   expect paragraphs[2].lines().map(row => row.words().list().join(" ")) == rows
   expect paragraphs[3].lines()[0] == expected_outcome(change + interest + penalty)
   expect page.count(" to pay.") == 1
+}
+
+// Reads each printed period back into the percent of each of its days, which have to run on from
+// the due date.
+fn read_daily_rates(working: Str, due: Date) -> List<Int> {
+  var daily = List<Int>()
+  for row in working.lines() {
+    words = row.words().list()
+    [first, "to", last, count, _, "at", percent] = words.last_items(7) else continue
+    expect day(first) == due.plus_days(daily.size + 1)
+    rate = money.Rate.read(percent.trim_suffix("%")) else panic("no percent: {row}")
+    daily.grow_by(count.to_int() else panic("no count: {row}"), rate.units)
+    expect day(last.trim_suffix(":")) == due.plus_days(daily.size)
+  }
+
+  daily
+}
+
+test "each changed year's interest can be redone from its working" (drawn: DrawnAmendment) {
+  amended = drawn.amended()
+  paragraphs = write("Mere", amended).split_text("\n\n").list()
+  for index, year in drawn.model_charges(amended) {
+    change = year.revised - year.filed
+    title = "{2021 + index}: {model_text(change.abs())} was {if change > 0 { "under" } else { "over" }}paid"
+    found = paragraphs.first_where(paragraph => paragraph.starts_with(title))
+    expect (found is none) == (change == 0)
+    working = found else continue
+    due = drawn_date(drawn.dues[index])
+    expect working.contains("Due      {due}\n")
+    expect read_daily_rates(working, due)
+      == model_daily_rates(change, drawn.rates, drawn.dues[index], drawn.date)
+    expect working.contains(drawn.case.years[index].roundings[1].description)
+    expect working.trim().ends_with("Interest {signed(:balance, year.interest)}")
+  }
+}
+
+test "each shortfall's penalty can be redone from its working" (drawn: DrawnAmendment) {
+  amended = drawn.amended()
+  page = write("Mere", amended).words().list().join(" ")
+  for index, year in drawn.model_charges(amended) {
+    title = "{2021 + index}: a shortfall of"
+    if year.shortfall == 0 {
+      expect not page.contains(title)
+      continue
+    }
+
+    percent = money.format_percent(money.Rate.units(drawn.penalties[index]))
+    expect page.contains(
+      [
+        "{title} {model_text(year.shortfall)}",
+        "Filed {model_text(year.filed)}",
+        "Careful {model_text(year.careful)}, with just the careless entries restored",
+        "Revised {model_text(year.revised)}",
+        "Rule Revised balance − the greater of the other two",
+        "Penalty {percent} × {model_text(year.shortfall)},",
+        "{drawn.case.years[index].roundings[1].description} → {model_text(year.penalty)}",
+      ].join(" ")
+    )
+  }
 }
 
 // `items` has each caption, such as "Because", with what follows it.

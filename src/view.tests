@@ -649,7 +649,18 @@ test "she can page through every row of the statement, as it will be saved" (
   drawn: DrawnCase,
   corrections: List<DrawnCorrection>,
 ) {
-  amended = drawn.amended(corrections.first_items(3))
+  expect_whole_statement(drawn.amended(corrections.first_items(3)))
+}
+
+test "the statement still fits the reader with eleven-digit interest" {
+  var amended = interest_sample()
+  amended.correct(at(2021, :salary), 99_999_999.99)
+  amended.toggle_careless(at(2021, :salary))
+  amended.set_date(day("9999-12-31"))
+  expect_whole_statement(amended)
+}
+
+fn expect_whole_statement(amended: Amendment) {
   rows = rows_drawn(amended)
   for row in statement.write("Mere", amended).lines() {
     indent = if row.starts_with(" ") { " " } else { "" }
