@@ -1,10 +1,10 @@
 // The filed returns, beside a revised copy that takes the officer's corrections.
 import time { Date }
 import ./formulas { same_entries }
-import ./interest { Rates }
+import ./interest { InterestRate, Rates }
 import ./lines { Line, Schedule }
 import ./money { Amount, Money }
-import ./returns { Place, Returns, only_enters, same_rules }
+import ./returns { Place, Returns, Year, only_enters, same_rules }
 
 pub type MarkRefusal = no_rates | calculated | as_filed
 
@@ -20,11 +20,22 @@ pub type Amendment {
 }
   claim same_rules(@filed.years, @revised.years) and @filed.opening == @revised.opening
 
+  claim if @rates is some(rates) { have_terms(@filed.years, rates) }
+
   // The filed figures are never overwritten.
-  claim every method { @filed == old @filed }
+  claim every method { @filed == old @filed and @rates == old @rates }
+
+// Every year has a penalty and a due date, and a rate is in force by then.
+fn have_terms(years: [Year], rates: [InterestRate]) -> Bool {
+  rates.size > 0 and years.all(year => {
+    year.rules.penalty_percent is not none and year.rules.due is some(due) and rates[0].from <= due
+  })
+}
 
 pub fn Amendment.new(take filed: Returns, take rates: Rates?, date: Date) -> Amendment {
+  require if rates is some(listed) { have_terms(filed.years, listed) }
   claim result.filed == old filed and result.revised == old filed
+  claim result.rates == old rates and result.date == date and result.careless.is_empty()
 
   Amendment { filed, revised: filed, rates, date }
 }

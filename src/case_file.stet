@@ -52,11 +52,25 @@ spec fn FiledYear.agrees_with(self, worked: Sheet) -> Bool {
   }
 }
 
+spec fn FiledYear.has_right_terms(self, rates: Rates?) -> Bool {
+  listed = rates else return @rules.due is none and @rules.penalty_percent is none
+  @rules.penalty_percent is not none
+    and @rules.due is some(due)
+    and (due.year > @year or (due.year == @year and due.month > 3))
+    and listed[0].from <= due
+}
+
 pub fn parse(bytes: [u8]) -> Case {
   claim if succeeds {
     json.decode_strict<CaseFile>(bytes) returns file
       and result.taxpayer == file.taxpayer
       and file.describes(result.filed)
+  }
+
+  claim if succeeds {
+    json.decode_strict<CaseFile>(bytes) returns file
+      and result.rates == file.interest_rates
+      and every filed in file.years { filed.has_right_terms(result.rates) }
   }
 
   file = json.decode_strict<CaseFile>(bytes) catch e {
@@ -66,6 +80,7 @@ pub fn parse(bytes: [u8]) -> Case {
 
   if file.years.is_empty() { fail InvalidCase { message: "it has no years" } }
   rates = file.checked_rates()
+  for filed in file.years { filed.check_terms(rates) }
 
   var years = List<Year>()
   for filed in file.years {
@@ -74,7 +89,6 @@ pub fn parse(bytes: [u8]) -> Case {
       fail filed.invalid("expected the year after {last.number}")
     }
 
-    filed.check_terms(rates)
     years.push(filed.to_year())
   }
 
@@ -84,6 +98,8 @@ pub fn parse(bytes: [u8]) -> Case {
 }
 
 fn CaseFile.checked_rates(self) -> Rates? {
+  claim if succeeds { result == @interest_rates }
+
   rates = try @interest_rates
   if not 1 <= rates.size <= max_rates {
     fail InvalidCase { message: "interest_rates: must have 1 to {max_rates} rates" }
@@ -103,6 +119,8 @@ fn CaseFile.checked_rates(self) -> Rates? {
 
 // Checks the year's due date and penalty.
 fn FiledYear.check_terms(self, rates: Rates?) {
+  claim succeeds == @has_right_terms(rates)
+
   if rates is not some(listed) {
     if @rules.due is not none { fail @invalid("due isn't allowed without interest_rates") }
     if @rules.penalty_percent is not none {

@@ -54,6 +54,7 @@ pub fn Rounding.apply(self, exact: Unrounded) -> Money {
 // Rounds a number of millionths of a dollar that may be too large for an Unrounded.
 pub fn Rounding.apply_wide(self, millionths: i128) -> Money {
   require millionths >= 0
+  claim result.units == @cents(millionths)
 
   Money(Int(millionths / 1_000_000)) + @apply(Unrounded.units(Int(millionths % 1_000_000)))
 }
