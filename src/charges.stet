@@ -1,10 +1,13 @@
 // What an amendment costs the taxpayer: each year's change in balance, its interest and its
 // penalty.
+part charge_proofs
+
 import time { Date }
 import ./amendment { Amendment }
-import ./interest { Period }
+import ./formulas
+import ./interest { Period, daily_total, rounded_interest }
 import ./money { Money, Percent, WideCents, percent_of }
-import ./returns { Place }
+import ./returns { Place, Returns }
 
 pub data Charge {
   change: Money,
@@ -39,6 +42,10 @@ pub fn Totals.outcome(self) -> Text {
 }
 
 pub fn add_up(years: [Charge]) -> Totals {
+  claim result.change == years.sum(charge => charge.change.units)
+  claim result.interest == years.sum(charge => charge.interest.units)
+  claim result.penalty == years.sum(charge => charge.penalty.units)
+
   var sums = Totals {}
   for charge in years {
     sums.change += charge.change.units
@@ -52,11 +59,49 @@ pub fn add_up(years: [Charge]) -> Totals {
 pub fn totals(amended: Amendment) -> Totals {
   spec count = amended.year_count()
   claim result.change == amended.revised.owed(count) - amended.filed.owed(count)
+  claim result.interest == by_year(amended).sum(charge => charge.interest.units)
+  claim result.penalty == by_year(amended).sum(charge => charge.penalty.units)
 
-  add_up(by_year(amended))
+  // Restoring the entries leaves nothing to pay, whatever the date.
+  claim if has_filed_entries(amended) {
+    result.change == 0 and result.interest == 0 and result.penalty == 0
+  }
+
+  yearly = by_year(amended)
+  proof changes_add_up(yearly, amended, count)
+  add_up(yearly)
 }
 
 pub fn by_year(amended: Amendment) -> List<Charge> {
+  claim result.size == amended.year_count()
+  claim every year in 0..result.size { result[year].is_due_for(amended, year) }
+  claim every year in 0..result.size { result[year].is_fair(balance_of(amended.revised, year)) }
+  claim every careful: Returns {
+    if is_careful_working(careful, amended) {
+      every year in 0..result.size {
+        result[year].careful_balance.units == balance_of(careful, year)
+      }
+    }
+  }
+
+  claim if amended.careless.is_empty() {
+    every charge in result { charge.penalty == 0 }
+  }
+
+  claim if has_filed_entries(amended) {
+    every charge in result {
+      charge.change == 0 and charge.interest == 0 and charge.penalty == 0
+    }
+  }
+
+  prove if has_filed_entries(amended) {
+    every year in 0..amended.year_count() {
+      balance_of(amended.filed, year) == balance_of(amended.revised, year)
+    }
+  } by {
+    returns.same_entries_same_years(amended.filed, amended.revised, amended.year_count())
+  }
+
   var found = List<Charge>()
   for year, careful_balance in careful_balances(amended) {
     found.push(charge_for(amended, year, careful_balance))
@@ -67,11 +112,29 @@ pub fn by_year(amended: Amendment) -> List<Charge> {
 
 // The whole case is worked out again, since a careless entry can raise a later year's balance.
 fn careful_balances(amended: Amendment) -> List<Money> {
-  if amended.careless.is_empty() { return amended.revised.balances() }
-  amended.revised.with_entries_from(amended.filed, amended.careless).balances()
+  claim result.size == amended.year_count()
+  claim every careful: Returns {
+    if is_careful_working(careful, amended) {
+      every year in 0..result.size { result[year].units == balance_of(careful, year) }
+    }
+  }
+
+  if amended.careless.is_empty() {
+    proof only_one_careful_working(amended.revised, amended)
+    return amended.revised.balances()
+  }
+
+  worked = amended.revised.with_entries_from(amended.filed, amended.careless)
+  proof only_one_careful_working(worked, amended)
+  worked.balances()
 }
 
 fn charge_for(amended: Amendment, year: Size, careful_balance: Money) -> Charge {
+  require year < amended.year_count()
+  claim result.is_due_for(amended, year) and result.careful_balance == careful_balance
+  claim result.is_fair(balance_of(amended.revised, year))
+  claim if result.change == 0 { result.interest == 0 }
+
   balance = Place { year, line: :balance }
   change = amended.difference(balance)
   if amended.rates is none or change == 0 { return Charge { change, careful_balance } }

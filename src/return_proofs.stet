@@ -41,6 +41,24 @@ pub spec fn only_enters(before: [Year], after: [Year], place: Place, amount: Mon
   }
 }
 
+// The run has `other`'s entries in these places, and otherwise `base`'s entries and rules.
+pub spec fn Returns.mixes(self, base: Returns, other: Returns, places: Set<Place>) -> Bool {
+  same_rules(@years, base.years)
+    and @opening == base.opening
+    and other.years.size == @years.size
+    and every year in 0..@years.size {
+      every line: Line {
+        source = if places.has(Place { year, line }) {
+          other.years[year].sheet
+        } else {
+          base.years[year].sheet
+        }
+
+        if line.is_entry() { @years[year].sheet.get(line) == source.get(line) }
+      }
+    }
+}
+
 pub proof fn same_entries_same_years(a: Returns, b: Returns, count: Size) {
   require same_rules(a.years, b.years) and a.opening == b.opening and count <= a.years.size
   require every year in 0..count { same_entries(a.years[year].sheet, b.years[year].sheet) }

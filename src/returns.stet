@@ -81,8 +81,23 @@ pub fn Returns.enter(edit self, place: Place, amount: Amount) {
 
 // Works out every year again, with the other run's entries in just these places.
 pub fn Returns.with_entries_from(self, other: Returns, places: Set<Place>) -> Returns {
+  require other.years.size == @years.size
+  claim result.mixes(self, other, places)
+
   var years = copy @years
-  for place in places { years[place.year].sheet.set(place.line, other.get(place)) }
+  for place in places {
+    invariant same_rules(years, @years)
+    invariant every year in 0..years.size {
+      every line: Line {
+        is_done = places.has(Place { year, line }) and not _rest.has(Place { year, line })
+        years[year].sheet.get(line)
+          == if is_done { other.years[year].sheet.get(line) } else { @years[year].sheet.get(line) }
+      }
+    }
+
+    years[place.year].sheet.set(place.line, other.get(place))
+  }
+
   work_out_from(0, edit years, @opening)
   Returns { opening: @opening, years }
 }
