@@ -22,8 +22,18 @@ pub type Amendment {
 
   claim if @rates is some(rates) { have_terms(@filed.years, rates) }
 
+  // Only a corrected entry is ever marked.
+  claim every place in @careless { @rates is not none and is_corrected(place, @filed, @revised) }
+
   // The filed figures are never overwritten.
   claim every method { @filed == old @filed and @rates == old @rates }
+
+spec fn is_corrected(place: Place, filed: Returns, revised: Returns) -> Bool {
+  place.year < min(filed.years.size, revised.years.size)
+    and place.line.is_entry()
+    and filed.years[place.year].sheet.get(place.line)
+      != revised.years[place.year].sheet.get(place.line)
+}
 
 // Every year has a penalty and a due date, and a rate is in force by then.
 fn have_terms(years: [Year], rates: [InterestRate]) -> Bool {
@@ -49,6 +59,10 @@ pub fn Amendment.correct(edit self, place: Place, amount: Amount, note: Str = ""
   require place.year < @year_count() and place.line.accepts(amount)
   claim only_enters(old @revised.years, @revised.years, place, amount)
   claim every year in 0..place.year { @revised.years[year] == (old @revised.years)[year] }
+  claim every marked: Place {
+    @careless.has(marked)
+      == ((old @careless).has(marked) and (marked != place or amount != @filed.get(place)))
+  }
 
   @revised.enter(place, amount)
   if amount == @filed.get(place) { @careless.swap_remove(place) }
@@ -74,7 +88,11 @@ pub fn Amendment.restore_all(edit self) {
   @careless.clear()
 }
 
-pub fn Amendment.set_date(edit self, date: Date) { @date = date }
+pub fn Amendment.set_date(edit self, date: Date) {
+  claim @date == date and @revised == old @revised
+
+  @date = date
+}
 
 // Says why this line can't be marked careless, or returns none if it can.
 pub fn Amendment.mark_refusal(self, place: Place) -> MarkRefusal? {
@@ -88,6 +106,11 @@ pub fn Amendment.mark_refusal(self, place: Place) -> MarkRefusal? {
 
 pub fn Amendment.toggle_careless(edit self, place: Place) {
   require place.year < @year_count()
+  claim @revised == old @revised
+  claim succeeds == (@rates is not none and is_corrected(place, @filed, @revised))
+  claim every marked: Place {
+    (@careless.has(marked) != (old @careless).has(marked)) == (succeeds and marked == place)
+  }
 
   if @mark_refusal(place) is some(refusal) { fail refusal }
   if @careless.has(place) { @careless.swap_remove(place) } else { @careless.add(place) }

@@ -166,6 +166,8 @@ pub fn App.restore_all(edit self) {
 }
 
 pub fn App.toggle_careless(edit self) {
+  claim @amendment.revised == old @amendment.revised
+
   place = @cursor()
   title = place.line.title
   @amendment.toggle_careless(place) catch refusal {
@@ -184,6 +186,8 @@ pub fn App.toggle_careless(edit self) {
 
 // A date that's refused stays in its box, to be mended. A blank keeps the one that it has.
 pub fn App.apply_date(edit self, draft: DateDraft) {
+  claim @amendment.revised == old @amendment.revised
+
   text = draft.text.trim()
   if not text.is_empty() {
     date = Date.parse(text) else {
