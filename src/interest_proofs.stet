@@ -47,13 +47,6 @@ spec fn is_in_force(rates: [InterestRate], index: Int, day: Int) -> Bool {
     and (index + 1 == rates.size or day < rates[index + 1].from.day_number())
 }
 
-proof fn later_rates_start_later(rates: [InterestRate], earlier: Size, later: Size) {
-  require starts_rise(rates) and earlier <= later < rates.size
-  claim rates[earlier].from.day_number() <= rates[later].from.day_number()
-
-  if earlier < later { later_rates_start_later(rates, earlier, later - 1) }
-}
-
 proof fn rate_in_force_applies(rates: [InterestRate], index: Size, is_rise: Bool, day: Int) {
   require starts_rise(rates) and is_in_force(rates, index, day)
   claim percent_on(day, rates, is_rise)
@@ -64,7 +57,6 @@ proof fn rate_in_force_applies(rates: [InterestRate], index: Size, is_rise: Bool
     }
 
   if index + 1 < rates.size {
-    later_rates_start_later(rates, index + 1, rates.size - 1)
     rate_in_force_applies(rates[..rates.size - 1], index, is_rise, day)
   }
 }
