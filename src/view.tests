@@ -392,8 +392,10 @@ test "no keys, on any screen, crash the form or change what was filed" (
   choices: List<u8>,
   columns: u8,
   rows: u8,
+  has_rates: Bool,
 ) {
-  var counter = Counter(size: (columns, rows % 50))
+  start = if has_rates { interest_sample() } else { sample() }
+  var counter = Counter(start, (columns, rows % 50))
   _ = counter.press("")
   for choice in choices.first_items(40) {
     events = counter.session.active_events()
@@ -408,7 +410,7 @@ test "no keys, on any screen, crash the form or change what was filed" (
     _ = counter.press("")
   }
 
-  expect counter.app.amendment.filed == sample().filed
+  expect counter.app.amendment.filed == start.filed
 }
 
 test "every figure that counts is drawn on its own row" (
