@@ -1,7 +1,7 @@
 # Notes
 
 ## Open questions about the spec
-None.
+- **Can a rate or a penalty be over 100%, or have a third decimal place?** No range was given, so both have the range of every other percent in a case. A case with a penalty of 150%, or a rate of 7.125%, is refused.
 
 ## Rules that must always hold
 1. Each year is calculated under its own rules and rounding.
@@ -33,6 +33,7 @@ None.
 - An interest rate is in force from its date until the day before the next one's. Like every percent in a case, a rate or a penalty is from 0 to 100, with up to two decimal places.
 - Each year's change in balance bears simple interest for each day after its due date, up to and including the statement's date. A day bears 1/365 of the rate then in force, in leap years too: the underpaid rate for a rise, and the overpaid rate for a fall. The days are added up exactly, and the size is rounded once by that year's tax rounding and given the change's sign. Years aren't netted first.
 - A year's shortfall is its revised balance, less the greater of its filed balance and its balance with just the marked entries restored, and at least 0. So a careless entry can cause one in a later year. The penalty is that year's percent of it, by its tax rounding. It bears no interest, and doesn't depend on the date.
+- The statement's tables never cut a figure short. With totals of about a hundred billion dollars, the table of interest and penalties is wider than the page, and the screen wraps it.
 - With rates, what's to pay includes the interest and penalties. The form then shows the date and both totals, and puts a ! on each marked entry and on its year's tab. Without rates, the date is shown only on the statement and in its box.
 - The screen is laid out for 80 by 24 or more, and on a smaller one some text is cut short. The panel names three of the corrections that lead to a line, and counts the others. A notice names up to five years for a schedule, and otherwise counts them.
 - A new statement's file can be read and written only by the officer (mode 600, unless her umask denies even her), from the moment it exists. Folders and earlier statements keep their permissions.
