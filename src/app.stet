@@ -81,7 +81,11 @@ pub fn App.visible_lines(self) -> List<Line> {
     if @amendment.has_figure(@year, line) { @amendment.needs(@year, line.schedule) }
   }
 
-  Line.all.filter(line => @shows_all_schedules or @amendment.needs(@year, line.schedule))
+  Line.all.filter(line => @shows(Place { year: @year, line }))
+}
+
+fn App.shows(self, place: Place) -> Bool {
+  @shows_all_schedules or @amendment.needs(place.year, place.line.schedule)
 }
 
 // Returns the chosen line, or the next one that's on the form.
@@ -107,11 +111,12 @@ pub fn App.next_schedule(edit self) {
   @line = visible.first_where(line => Int(line.schedule) > current) else visible[0]
 }
 
-// Moves to the next line that has changed, in any year, or from the last one to the first.
+// Moves to the next change that's on the form, in any year, or from the last one to the first.
 pub fn App.next_change(edit self) {
   cursor = @cursor()
   changes = @amendment.changes()
-  next = changes.first_where(place => cursor.is_before(place)) else changes.first()
+  next = changes.first_where(place => cursor.is_before(place) and @shows(place))
+    else changes.first_where(place => @shows(place))
   if next is some(place) { @go_to(place) } else { @notice = "Nothing has changed." }
 }
 

@@ -74,6 +74,12 @@ pub table Line        | schedule: Schedule | kind: Kind  | title: Str {
 
 pub fn Line.is_entry(self) -> Bool { @kind is not :calculated }
 
+// These are only steps toward a credit, so they count for nothing unless that comes to something.
+// The family credit that was received isn't one, since it's paid back whatever the credit is.
+pub fn Line.is_credit_working(self) -> Bool {
+  self is :family_full | :earner_full | :earner_abated | :donations_allowed
+}
+
 // Returns whether this figure may be entered on the line.
 pub fn Line.accepts(self, figure: Money) -> Bool {
   match @kind {

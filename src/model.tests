@@ -4,7 +4,7 @@ import time { Date }
 import ./amendment { Amendment }
 import ./fixtures { Cents, amendment_of }
 import ./interest { InterestRate, Rates }
-import ./lines { Line }
+import ./lines { Line, Schedule }
 import ./money { Money, Rounding }
 import ./returns { Place, Returns, Year, YearNumber }
 import ./rules { Abatement, Band, EarnerCredit, FamilyCredit, Rules }
@@ -146,6 +146,18 @@ pub fn model_balance(year: DrawnYear, edit loss: Int, edit rental_loss: Int) -> 
   gifts = model_round(min(year.entry(:donations), taxable) * year.rates[4], credit_rounding)
   paid = year.entry(:tax_withheld) + year.entry(:provisional_tax) - year.entry(:family_received)
   tax - max(family, 0) - earner.clamp(0, tax) - gifts - paid
+}
+
+pub fn model_needs(year: Year, schedule: Schedule) -> Bool {
+  deciding: List<Line> = match schedule {
+    :main_return | :income | :tax | :assessment => return true
+    :business | :rental | :losses => Line.all.filter(line => line.schedule == schedule)
+    :family => [:family_credit, :family_received]
+    :earner => [:earner_credit]
+    :donations => [:donation_credit]
+  }
+
+  deciding.any(line => year.sheet.get(line) != 0)
 }
 
 // Days are counted from the first rate's date.

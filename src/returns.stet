@@ -53,17 +53,20 @@ pub fn Returns.get(self, place: Place) -> Money {
 
 pub fn Returns.balances(self) -> List<Money> { @years.map(year => year.sheet.get(:balance)) }
 
-// An optional schedule is needed once any of its figures isn't 0.
+// An optional schedule is needed once any of its figures isn't 0, apart from a credit's workings.
 pub fn Returns.needs(self, year: Size, schedule: Schedule) -> Bool {
   require year < @years.size
 
   // No figure counts from a schedule that isn't shown.
   claim result or every line: Line {
-    if line.schedule == schedule { @years[year].sheet.get(line) == 0 }
+    if line.schedule == schedule and not line.is_credit_working() {
+      @years[year].sheet.get(line) == 0
+    }
   }
 
-  not schedule.is_optional
-    or Line.all.any(line => line.schedule == schedule and @get(Place { year, line }) != 0)
+  not schedule.is_optional or Line.all.any(line => {
+    line.schedule == schedule and not line.is_credit_working() and @get(Place { year, line }) != 0
+  })
 }
 
 // Changes an entry, and works out its year and the later ones again.

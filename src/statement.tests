@@ -2,7 +2,8 @@ import ./fixtures {
   Slip, amendment_of, at, day, interest_sample, sample, sample_after, sheet_of, usual_rules,
 }
 import ./model {
-  DrawnAmendment, DrawnCase, DrawnCorrection, drawn_date, model_daily_rates, model_text,
+  DrawnAmendment, DrawnCase, DrawnCorrection, drawn_date, model_daily_rates, model_needs,
+  model_text,
 }
 import ./returns { Returns, Year }
 import ./rules { Abatement, Band, FamilyCredit, Rules }
@@ -455,7 +456,7 @@ test "each [n] in one line's chain names the right step" (
   expect_steps(steps(amended, chain), amended, chain)
 }
 
-test "each year's heading names just the optional schedules that had no figures until now" (
+test "each year's heading names just the schedules that weren't needed until now" (
   drawn: DrawnCase,
   corrections: List<DrawnCorrection>,
 ) {
@@ -464,10 +465,8 @@ test "each year's heading names just the optional schedules that had no figures 
   for year in 0..drawn.years.size {
     var expected = "Year to 31 March {2021 + year}\n=====================\n"
     for schedule in Schedule.all {
-      places = Line.all.filter(line => line.schedule == schedule).map(line => Place { year, line })
-      was_empty = places.all(place => cents(amended.filed, place) == 0)
-      is_empty = places.all(place => cents(amended.revised, place) == 0)
-      if schedule.is_optional and was_empty and not is_empty {
+      was_needed = model_needs(amended.filed.years[year], schedule)
+      if model_needs(amended.revised.years[year], schedule) and not was_needed {
         expected += "Newly needed: {schedule.title}\n"
       }
     }

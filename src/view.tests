@@ -1,9 +1,10 @@
 // A Session runs the view with no terminal.
-import ./fixtures { Cents, amendment_of, at, day, interest_sample, returns_of, sample }
+import ./fixtures { Cents, amendment_of, at, day, interest_sample, returns_of, sample, sample_json }
 import ./amendment { Amendment }
+import ./case_file
 import ./charges
 import ./lines { Line }
-import ./model { DrawnAmendment, DrawnCase, DrawnCorrection, model_text }
+import ./model { DrawnAmendment, DrawnCase, DrawnCorrection, model_needs, model_text }
 import ./money { Money }
 import ./reasons
 import ./returns { Place }
@@ -17,6 +18,9 @@ const end = "\x1b[F"
 const page_down = "\x1b[6~"
 const escape = "\x1b"
 const ctrl_c = "\x03"
+
+// On a screen this tall, a schedule that isn't drawn isn't on the form.
+const whole_form = (80, 66)
 
 type Counter { app: App, session: ui.Session }
 
@@ -413,12 +417,19 @@ test "no keys, on any screen, crash the form or change what was filed" (
   expect counter.app.amendment.filed == start.filed
 }
 
-test "every figure that counts is drawn on its own row" (
+fn model_shows(amended: Amendment, place: Place) -> Bool {
+  model_needs(amended.filed.years[place.year], place.line.schedule)
+    or model_needs(amended.revised.years[place.year], place.line.schedule)
+}
+
+test "every figure that counts is drawn on its own row, and the others only after a" (
   drawn: DrawnCase,
   corrections: List<DrawnCorrection>,
 ) {
   amended = drawn.amended(corrections)
-  var counter = Counter(amended, (80, 66))
+  var counter = Counter(amended, whole_form)
+  shows_all = each(false, true)
+  if shows_all { _ = counter.press("a") }
   for year in 0..drawn.years.size {
     screen = counter.press(if year == 0 { "" } else { right })
     rows = screen.lines().map(row => row.trim_prefix("▸ "))
@@ -429,7 +440,7 @@ test "every figure that counts is drawn on its own row" (
       var row = "{line.title} {line.format(filed)} {line.format(revised)}"
       if revised > filed { row += " +{line.format(revised - filed)}" }
       if revised < filed { row += " -{line.format(filed - revised)}" }
-      expect rows.has(row)
+      expect rows.has(row) == (shows_all or model_shows(amended, Place { year, line }))
     }
   }
 }
@@ -464,6 +475,7 @@ test "the panel has each changed line's own rule, workings, causes and correctio
 
   // The screen is wide enough that nothing wraps.
   var counter = Counter(amended, (260, 16))
+  _ = counter.press("a")
   for place in amended.changes() {
     screen = counter.press("n")
     if place.line.is_entry() { continue }
@@ -514,6 +526,151 @@ test "she stays where she is if she opens a schedule by typing in it" {
   expect counter.press("a\t\t" + down + "100\r").contains("Opened: Rental schedule 2021")
   expect counter.press("a").contains("Mortgage interest 0.00 100.00 +100.00")
   expect counter.app.cursor() == at(2021, :mortgage_interest)
+}
+
+test "a credit that comes to nothing opens no schedule, but the statement has its workings" {
+  var counter = Counter(size: whole_form)
+  screen = counter.press_at(2024, :other_income, "20000\r")
+  expect_title(screen, "$10,099.12 more to pay")
+  expect counter.app.notice == "Other income is now 20,000.00."
+  expect not screen.contains("Earner credit schedule")
+  for line in [Line.net_income, :taxable_income, :income_tax, :family_credit, :credits, :balance] {
+    _ = counter.press("n")
+    expect counter.app.cursor() == at(2024, line)
+  }
+
+  _ = counter.press_at(2024, :family_credit, "\t")
+  expect counter.app.cursor() == at(2024, :donations_allowed)
+  page = counter.app.statement_text()
+  expect not page.contains("Newly needed") and page.contains("Full earner credit: 0.00 → 520.00")
+}
+
+test "a shows the schedule of a credit that comes to nothing, and then n and Tab stop there" {
+  var counter = Counter(size: whole_form)
+  screen = counter.press_at(2024, :other_income, "20000\ra")
+  expect screen.contains("Earner credit schedule not needed\nFull earner credit 0.00 520.00")
+  _ = counter.press_at(2024, :family_credit, each("n", "\t"))
+  expect counter.app.cursor() == at(2024, :earner_full)
+  expect not counter.press("a").contains("Earner credit schedule")
+  expect counter.app.cursor() == at(2024, :donations_allowed)
+}
+
+test "n visits just the changes that are on the form, in every year, and then starts again" (
+  drawn: DrawnCase,
+  corrections: List<DrawnCorrection>,
+) {
+  amended = drawn.amended(corrections)
+  shown = amended.changes().filter(place => model_shows(amended, place))
+  var app = App("Mere", amended)
+  app.year = amended.year_count() - 1
+  app.line = :balance
+  for place in shown + shown {
+    app.next_change()
+    expect app.cursor() == place
+  }
+}
+
+test "the earner credit's schedule comes and goes with the credit itself" {
+  var counter = Counter(size: whole_form)
+  var screen = counter.press_at(2022, :other_income, "7000\r")
+  expect_title(screen, "$1,225.00 more to pay")
+  expect counter.app.amendment.revised.get(at(2022, :earner_abated)) == 520
+  expect not screen.contains("Opened") and not screen.contains("Earner credit schedule")
+
+  screen = counter.press("10000\r")
+  expect_title(screen, "$1,605.97 more to pay")
+  expect counter.app.notice == "Opened: Earner credit schedule 2022"
+  expect screen.contains("Earner credit schedule NEW")
+  expect screen.contains("\nEarner credit 0.00 86.42")
+
+  screen = counter.press("29626.54\r")
+  expect_title(screen, "$4,203.55 more to pay")
+  expect screen.contains("\nEarner credit 0.00 1.00")
+
+  screen = counter.press("29626.55\r")
+  expect_title(screen, "$4,204.55 more to pay")
+  expect not screen.contains("Earner credit schedule")
+}
+
+test "a filed credit's schedule stays, and a child opens one only if some credit is left" {
+  var counter = Counter(size: whole_form)
+  var screen = counter.press_at(2023, :salary, "30000\r")
+  expect_title(screen, "$7,865.00 more to pay")
+  expect screen.contains("\nEarner credit schedule\n")
+  expect screen.contains("\nEarner credit 306.00 0.00")
+
+  screen = counter.press_at(2023, :children, "1\r")
+  expect_title(screen, "$7,865.00 more to pay")
+  expect counter.app.amendment.revised.get(at(2023, :family_full)) == 6_640
+  expect not screen.contains("Opened") and not screen.contains("Family credit schedule")
+  expect counter.app.cursor() == at(2023, :children)
+
+  screen = counter.press("2\r")
+  expect_title(screen, "$4,711.00 more to pay")
+  expect counter.app.notice == "Opened: Family credit schedule 2023"
+  expect screen.contains("\nFamily credit 0.00 3,154.00")
+}
+
+test "a donation credit that rounds down to nothing opens no schedule" {
+  var counter = Counter(size: whole_form)
+  _ = counter.press_at(2022, :other_income, "10000\r")
+  var screen = counter.press_at(2022, :donations, "3\r")
+  expect_title(screen, "$1,605.97 more to pay")
+  expect not screen.contains("Donation credit schedule")
+
+  screen = counter.press("3.01\r")
+  expect_title(screen, "$1,604.97 more to pay")
+  expect counter.app.notice == "Opened: Donation credit schedule 2022"
+  expect screen.contains("\nDonation credit 0.00 1.00")
+}
+
+test "a credit's schedule is new even if the filed return had workings there" {
+  file = sample_json
+    .replace("91250.00", "101250")
+    .replace("36472.00", "46472")
+    .replace("5402.60", "7152.60")
+    .replace("1009.60", "3065.60")
+  var counter = Counter(amendment_of(case_file.parse(file).filed), whole_form)
+  expect counter.app.amendment.filed.get(at(2023, :earner_full)) == 520
+  expect not counter.press_at(2023, :other_expenses, "").contains("Earner credit schedule")
+
+  var screen = counter.press("10000\r")
+  expect_title(screen, "$2,056.00 less to pay")
+  expect screen.contains("Earner credit schedule NEW")
+  expect screen.contains("\nEarner credit 0.00 306.00")
+  expect counter.app.statement_text().contains("Newly needed: Earner credit schedule")
+
+  screen = counter.press("r")
+  expect_title(screen, "No change to pay")
+  expect not screen.contains("Earner credit schedule")
+}
+
+test "a correction that opens nothing still costs interest and a penalty" {
+  var counter = Counter(interest_sample(), whole_form)
+  expect not counter.press_at(2022, :other_income, "7000\r").contains("Opened")
+  screen = counter.press("p")
+  expect_title(screen, "$1,775.67 more to pay")
+  expect screen.contains("Interest 305.67 Penalty 245.00") and screen.contains("2023 +1,225.00")
+}
+
+test "family credit that was received keeps its schedule on the form, though none is due" {
+  filed = returns_of([[(:salary, 90_000), (:children, 1), (:family_received, 500)]])
+  var counter = Counter(amendment_of(filed), whole_form)
+  screen = counter.press("")
+  expect screen.contains("Family credit schedule\n▸ Family credit received 500.00 500.00")
+  expect screen.contains("\nFamily credit 0.00 0.00")
+  expect counter.press_at(2021, :family_received, "0\r")
+    .contains("Family credit received 500.00 0.00 -500.00")
+}
+
+test "entering family credit received opens its schedule, though none is due" {
+  var counter = Counter(size: whole_form)
+  _ = counter.press("a")
+  expect_title(counter.press_at(2022, :family_received, "500\r"), "$500.00 more to pay")
+  expect counter.app.notice == "Opened: Family credit schedule 2022"
+  expect counter.press("a")
+    .contains("Family credit schedule NEW\n▸ Family credit received 0.00 500.00")
+  expect not counter.press("r").contains("Family credit schedule")
 }
 
 test "the correction box has the filed figure and the current one" {
@@ -583,6 +740,7 @@ fn expect_whole_panels(amended: Amendment, size: (Int, Int)) {
   for place in amended.changes() {
     if place.year != counter.app.year or place.line.is_entry() { continue }
     counter.app.line = place.line
+    counter.app.shows_all_schedules = not model_shows(amended, place)
     screen = counter.press("")
     panel = panel_of(screen)
     expect not panel.contains("…") and screen.contains(amended.figure_texts(place).join(" "))
