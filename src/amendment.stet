@@ -180,17 +180,25 @@ pub spec fn Amendment.has_figure(self, year: Size, line: Line) -> Bool {
     and (@filed.years[year].sheet.get(line) != 0 or @revised.years[year].sheet.get(line) != 0)
 }
 
-pub spec fn Amendment.has_figures_in(self, year: Size, schedule: Schedule) -> Bool {
-  any line: Line { line.schedule == schedule and @has_figure(year, line) }
+pub spec fn Amendment.calls_for(self, year: Size, schedule: Schedule) -> Bool {
+  match schedule {
+    :main_return | :income | :tax | :assessment => true
+    :business | :rental | :losses => any line: Line {
+      line.schedule == schedule and @has_figure(year, line)
+    }
+    :family => @has_figure(year, :family_credit) or @has_figure(year, :family_received)
+    :earner => @has_figure(year, :earner_credit)
+    :donations => @has_figure(year, :donation_credit)
+  }
 }
 
 // A schedule that was filed stays on the form even if it's emptied, to show its differences.
 pub fn Amendment.needs(self, year: Size, schedule: Schedule) -> Bool {
   require year < @year_count()
   claim never panics
-  claim result == (not schedule.is_optional or @has_figures_in(year, schedule))
+  claim result == @calls_for(year, schedule)
   claim result or every line: Line {
-    if line.schedule == schedule {
+    if line.schedule == schedule and not line.is_credit_working() {
       @filed.get(Place { year, line }) == 0 and @revised.get(Place { year, line }) == 0
     }
   }

@@ -1,6 +1,7 @@
 // The state of the form, and what the officer can do to it. It knows nothing about the screen.
 import time { Date }
 import ./amendment { Amendment }
+import ./formulas { formula_for }
 import ./lines { Line, Schedule }
 import ./reasons
 import ./returns { Place }
@@ -65,21 +66,25 @@ pub fn App.new(take taxpayer: Text, take amendment: Amendment) -> App {
 pub fn App.visible_lines(self) -> List<Line> {
   require @year < @amendment.year_count()
 
-  // No figure counts from a line that she can't see.
+  // No figure counts from a line that she can't see. One that's hidden wasn't entered, and isn't
+  // used by a line that's shown or by the next year.
   claim every line: Line {
-    if @amendment.has_figure(@year, line) { result.has(line) }
+    if @amendment.has_figure(@year, line) and not result.has(line) {
+      not line.is_entry() and every user: Line {
+        formula = formula_for(user, @amendment.filed.years[@year].rules)
+        formula != :brought_forward(line) and not (formula.reads(line) and result.has(user))
+      }
+    }
+  } by {
+    formulas.credit_workings_stay_inside(@amendment.filed.years[@year].rules)
   }
 
-  // A schedule is shown whole, and only if it's always there, has a figure or was asked for.
+  // A schedule is shown whole, and only if the returns call for it or she asked for it.
   claim every line: Line {
-    is_used = @amendment.has_figures_in(@year, line.schedule)
-    result.has(line) == (not line.schedule.is_optional or is_used or @shows_all_schedules)
+    result.has(line) == (@amendment.calls_for(@year, line.schedule) or @shows_all_schedules)
   }
 
   prove every line: Line { Line.all[Int(line)] == line and Line.all.has(line) }
-  prove every line: Line {
-    if @amendment.has_figure(@year, line) { @amendment.needs(@year, line.schedule) }
-  }
 
   Line.all.filter(line => @shows(Place { year: @year, line }))
 }

@@ -81,6 +81,19 @@ pub proof fn formula_is_in_order(line: Line, year: Rules) {
   claim (formula_for(line, year) is :entered) == line.is_entry()
 }
 
+// A credit's workings are used only within their own schedule, and never by the next year.
+pub proof fn credit_workings_stay_inside(year: Rules) {
+  claim every user: Line {
+    formula = formula_for(user, year)
+    every line: Line {
+      if line.is_credit_working() {
+        formula != :brought_forward(line)
+          and (user.schedule == line.schedule or not formula.reads(line))
+      }
+    }
+  }
+}
+
 // A formula depends on nothing but the lines that it's said to read.
 pub proof fn same_inputs_same_figure(
   formula: Formula,
