@@ -13,14 +13,16 @@ Mere left a year's rent off her 2022 return. Press → once and ↓ three times,
 
 This is the same case with interest rates, where that rent costs $874.67. Go back to the rents and press `p` to mark them careless, and it's $1,014.67. The statement ends with the workings of the interest and the penalty.
 
+The schedule of a credit that's 0.00, both as filed and as revised, is left off the form, though the statement still explains any of its lines that changed. The family credit schedule stays if some of that credit was received, since it has to be paid back.
+
 | Key | What it does |
 |-|-|
 | ↑ ↓, ← →, Tab | Choose a line, a year or the next schedule |
 | A digit or Enter | Correct an entry, with a reason if you like. `+50` adds to it, and `-50` takes from it |
 | `r`, `R` | Restore this entry, or all of them |
 | `p` | Mark a corrected entry careless, or unmark it, in a case with interest rates. The form shows it with a `!` |
-| `n`, `w` | Go to the next change, or read a line's whole chain of reasons |
-| `a` | Show every schedule, as for an expense that had no income |
+| `n`, `w` | Go to the next change on the form, or read a line's whole chain of reasons |
+| `a` | Show every schedule, as for an expense that had no income, or for family credit that was received when none was due |
 | `d` | Change the date that the statement is as at. It starts as `--date YYYY-MM-DD`, or else today's local date |
 | `s` | Read the statement. Enter saves it as a new file in statements/, or in `--out FOLDER`, that only you can read |
 | `?` | List the keys |
@@ -53,7 +55,7 @@ These hold for every case and any series of corrections, in calls that return. B
 | Each day after a year's due date, up to and including the statement's date, counts once, at the rate then in force, and no other day counts. The year's interest is the exact sum of those days at 1/365 each, with its size rounded once by that year's tax rounding. | Finding today's date, reading one that she gives, and printing the days and rates |
 | A year's shortfall and penalty follow the rule in NOTES.md, from the whole case worked out with just the marked entries restored. There's a penalty only if those entries raised that year's balance, and a shortfall never exceeds the year's rise. | Printing the three balances and the percent |
 | Only a corrected entry is ever marked, and only in a case with rates. A mark survives a new figure, and goes at the filed one. Setting the date, or marking or unmarking an entry, changes no filed or revised figure. | That `d` and `p` do just those things, drawing the marks, and counting a date or a mark as unsaved |
-| The form lists every line that has a filed or a revised figure other than 0, with the rest of its schedule. An optional schedule that has only zeros is listed only if she asks for them all. | Drawing the list and scrolling it, and announcing a new schedule |
+| The form lists a credit's schedule just when that credit isn't 0.00, as filed or as revised, or when some family credit was received. It lists a business, rental or loss schedule just when that has a figure other than 0. Each is listed whole, and all of them are if she asks. A figure other than 0 that's left off is never an entry, and isn't used by a listed line or carried to the next year. | Drawing the list and scrolling it, announcing a new schedule and calling it new, and where Tab and `n` stop |
 
 ## How the rest is tested
 The formulas are compared with hand-worked returns, and with a separate plain model in src/model.tests, on generated rules and corrections. The model also has the penalties, and counts interest a day at a time, and the printed workings of both are checked against it. Generated cases are also written as files and loaded, drawn on the form, and printed as statements that are read back figure by figure. Each printed rule is read back into a formula, and each printed working is worked out again from its own numbers. Generated notices, reasons and statements are checked to be drawn whole at 80 by 24. Every ASCII key is tried on the form, each page and each box, to see that none quits without asking. The keys, the dialogs and saving have examples, and the largest case, of 9,000 years, runs through the built program, both without rates and with 100 of them.
