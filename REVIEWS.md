@@ -1,0 +1,22 @@
+# Reviews
+
+## 2027-01-08, at dc52f41
+**No bug found.**
+
+### What was tried
+All of it was on the built program, through a terminal.
+- **Figures.** 600 random cases, with their own rules, roundings, losses and rates, and up to ten corrections each, with restores, marks and a date. Every changed line and total in the saved statements matched a separate model in exact fractions. The 9,000-year case took about half a second at most for a step.
+- **Keys.** README.md's example, the ticket's second case, twenty odd figures, pasting, long and Japanese reasons, the mouse, resizing, Ctrl-Z and `fg`, Ctrl-C over the statement and over `R`, and restoring and then redoing a saved correction.
+- **Cases.** Files that were empty, cut short, doubled, linked, or replaced while open, and ones with repeated or misspelt keys, extreme numbers, or control characters in the name. Ten settings of the time zone.
+- **Saving.** Linked, dangling and deleted folders, names already taken by a link or a folder, and a write that fails partway, which left no file and still counted as unsaved. Three counters saving into one folder at once kept all 180 statements.
+
+Disks that ignore modes, and network folders, weren't tried, since there were none. README.md warns of both.
+
+One blemish: a careless correction near $100 million can make its row of "What was corrected" 78 columns wide, one more than the page. No figure is lost.
+
+### For the owner to decide
+Each of these is as README.md or NOTES.md describes, but could hurt someone.
+1. **Should the form ask about family credit received when a child is added and no credit is due?** In cases/mere.json, set 2023's salary to 30000 and its children to 1. It's $7,865.00 more to pay, and nothing mentions family credit. If $3,000 was received and never filed, it should be $10,865.00, but the officer finds that entry only by pressing `a`.
+2. **Should an unlikely date be questioned?** In cases/mere-with-interest.json, README.md's rent costs $874.67 as at 2026-06-30. The slip 2062-06-30 makes it $3,368.66. The slip 0226-06-30, which is before any year of the case, makes it $700.00, with no interest. The form shows the date, but gives no warning.
+3. **Should quitting warn that the last saved statement is out of date?** Add 1000 to 2021's salary in cases/mere.json, save, go back, and press `r` and `q`. It quits without asking. The form said "No change to pay", but the only statement says "$175.00 more to pay".
+4. **Should corrections survive a closed terminal?** After a hang-up signal, the unsaved ones are gone. Even saved ones have to be typed again to go on with them, since a statement can't be loaded.
