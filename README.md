@@ -39,23 +39,27 @@ Start from [cases/mere.json](cases/mere.json). It has a `taxpayer` and consecuti
 For interest and penalties, start from [cases/mere-with-interest.json](cases/mere-with-interest.json). Its `interest_rates` is a list of 1 to 100, each with `from`, `underpaid_percent` and `overpaid_percent`, whose dates strictly rise. Every year's `rules` then need `due` and `penalty_percent`, and without rates neither is allowed. `due` is after that year's 31 March, and not before the first rate's date.
 
 ## What's proved
-These hold for every case and any series of corrections, in calls that return. Beside each is where its proof stops.
+These rules hold for every case and any series of corrections. The proofs don't rule out a crash or a hang.
+
+Two things are only tested, for every rule. One is that each key, and each figure or date that she types, leads to the right action. The other is that the screen and the statement print the right figures, workings and "[n]" numbers. Any other gap is beside its rule.
 
 | Proved | Only tested |
 |-|-|
-| A case that loads has the file's own taxpayer, years, rules, entries, interest rates and opening losses. Its years are consecutive, each has a balance, and every figure that the file gives is the one that's worked out. With rates, each year has a penalty, and a due date that's after its 31 March and not before the first rate. Without them, none has either. | Reading the file and decoding its JSON, what a refusal says, and that every case that adds up is accepted |
-| Every calculated line, filed or revised, equals its formula under that year's own rates and rounding. | That the formulas are the right ones, apart from the losses below |
-| The form starts with the filed figures that were loaded, and no key changes them, whichever functions it calls. A correction changes no other entry and no earlier year. | Turning what she types into a correction. The proof covers each call of `show` in src/main.stet, so carrying the form from one call to the next, in `main`, `run_on_screen` and the library's loop, is only tested |
-| The program never removes a file, and writes one only as a private file, under a name that's free. On some shared folders, two counters that save at the same instant could both find a name free. Saving reports success only after a file has been written. | What's in that file, that the disk gives it mode 600, and asking before she quits |
-| A carried loss is used only once. For ordinary and for ring-fenced losses, the amount used plus the amount still carried equals the opening loss plus the losses made, and what's carried is never negative. Before rounding, a year's taxable income is its income, less its allowed expenses and the losses brought in, plus the losses carried on. | The share of mortgage interest that's allowed, and what a loss does to the credits |
-| Whenever the entries are back at what was filed, every difference is exactly zero, and so are the interest and the penalties. | The keys that restore them |
-| The list of changes has just the lines that differ, in order and once each. Each calculated one has a cause. Its causes are exactly those inputs of its formula that changed and had an effect, as NOTES.md defines that. They come earlier, so they lead back to a correction. | The order of a line's causes, and that the printed rule and working agree with the formula and the figure |
-| A line's chain has that line and just the changes that lead to it, in order and once each. In a chain or a statement, every step's causes are among the steps before it. | Printing the steps, and that each "[n]" names the right one |
-| The total to pay is all the revised balances less all the filed ones, plus each year's interest and penalty, and rightly says "more", "less" or "No change". The statement's table of balances has each year's own and their change, and then their sums. Its losses left are just those carried out of the last year that changed. | Writing an amount in digits, the table of interest and penalties, and putting these in the title bar, on the form and on the page |
-| Each day after a year's due date, up to and including the statement's date, counts once, at the rate then in force, and no other day counts. The year's interest is the exact sum of those days at 1/365 each, with its size rounded once by that year's tax rounding. | Finding today's date, reading one that she gives, and printing the days and rates |
-| A year's shortfall and penalty follow the rule in NOTES.md, from the whole case worked out with just the marked entries restored. There's a penalty only if those entries raised that year's balance, and a shortfall never exceeds the year's rise. | Printing the three balances and the percent |
-| Only a corrected entry is ever marked, and only in a case with rates. A mark survives a new figure, and goes at the filed one. Setting the date, or marking or unmarking an entry, changes no filed or revised figure. | That `d` and `p` do just those things, drawing the marks, and counting a date or a mark as unsaved |
-| The form lists a credit's schedule just when that credit isn't 0.00, as filed or as revised, or when some family credit was received. It lists a business, rental or loss schedule just when that has a figure other than 0. Each is listed whole, and all of them are if she asks. A figure other than 0 that's left off is never an entry, and isn't used by a listed line or carried to the next year. | Drawing the list and scrolling it, announcing a new schedule and calling it new, and where Tab and `n` stop |
+| A case that loads has the file's own taxpayer, years, rules, entries, opening losses and interest rates. Its years are consecutive, and its balances, other filed figures, due dates and penalties meet the conditions under "Case files". | Reading the file and its JSON, and that every good case is accepted |
+| Every calculated line, filed or revised, equals what its formula gives for that year. | That each formula is right, and uses the right one of that year's rates and roundings. The rules on losses below are the exception |
+| The form starts with the filed figures that were loaded, and no key changes them. A correction changes no other entry and no earlier year. | That the filed figures also stay the same between keys, and that the form gets and keeps the case's own interest rates and taxpayer |
+| The program never removes a file. It writes only new, private files, and reports a save only after writing one. On some shared folders, though, two counters that save at the same instant could both take the same name. | What's in the file, that the disk keeps it private, and asking before she quits |
+| A carried loss, ordinary or ring-fenced, is used only once. What's been used plus what's still carried equals the opening loss plus the losses made, and what's carried is never negative. | What a loss does to the credits |
+| A loss comes off income only once. Before rounding, taxable income is the year's income, less its allowed expenses and the losses brought in, plus the losses carried on. | The share of mortgage interest that's allowed |
+| Whenever the entries are back at what was filed, every difference is exactly zero, and so are the interest and the penalties. | |
+| The list of changes has just the lines that differ, in order and once each. Each calculated one has a reason, and its reasons are exactly its changed inputs that had an effect, as NOTES.md defines that. Following them always ends at a correction. | The order of a line's reasons |
+| The chain that `w` shows has the line and just the changes that lead to it, in order and once each. There and in the statement, a step's reasons always come before it. | |
+| The total to pay is the revised balances less the filed ones, plus each year's interest and penalty, and rightly says "more", "less" or "No change". The statement's table of balances has each year's figures and their sums, and no change in a loss that's left for later returns is missed. | The statement's table of interest and penalties |
+| Interest counts each day after the due date once, up to and including the statement's date, at 1/365 of the rate then in force. The days are added up exactly, and rounded once by that year's tax rounding. | Finding today's date |
+| A year's shortfall and penalty follow the rule in NOTES.md. There's a penalty only if the careless entries raised that year's balance, and a shortfall is never more than the year's rise. | |
+| Only a corrected entry can be marked careless, and only in a case with rates. The mark survives a new figure, and goes when the entry is back as filed. Neither a mark nor the date changes a worksheet figure. | |
+| The form lists a credit's schedule just when that credit isn't 0.00, as filed or as revised. The family credit's is also listed if some was received. A business, rental or loss schedule is listed just when it has a figure other than 0. Each is listed whole, and `a` lists them all. | Announcing a schedule, calling it new, and where Tab and `n` stop |
+| Nothing that's left off the form counts toward the balance. A hidden figure other than 0 is never an entry, and isn't used by a listed line or carried to the next year. | |
 
 ## How the rest is tested
 The formulas are compared with hand-worked returns, and with a separate plain model in src/model.tests, on generated rules and corrections. The model also has the penalties, and counts interest a day at a time, and the printed workings of both are checked against it. Generated cases are also written as files and loaded, drawn on the form, and printed as statements that are read back figure by figure. Each printed rule is read back into a formula, and each printed working is worked out again from its own numbers. Generated notices, reasons and statements are checked to be drawn whole at 80 by 24. Every ASCII key is tried on the form, each page and each box, to see that none quits without asking. The keys, the dialogs and saving have examples, and the largest case, of 9,000 years, runs through the built program, both without rates and with 100 of them.
