@@ -392,6 +392,55 @@ test "Ctrl-C asks from anywhere, and after n or Esc she goes on as if it hadn't"
   expect asked.app == undisturbed.app and not asked.session.has_quit()
 }
 
+const restore_question = "Restore this entry?"
+const restore_all_question = "Restore every entry?"
+const quit_question = "Quit without saving?"
+
+fn has_question(screen: Str) -> Bool {
+  [restore_question, restore_all_question, quit_question].any(question => screen.contains(question))
+}
+
+test "a reason that's typed after its box has closed loses no correction" {
+  var counter = Counter()
+  expect_title(counter.press_at(2023, :salary, "5000\r"), "$1,181.00 more to pay")
+  for words in ["from a job", "from my job", "quarterly"] {
+    screen = counter.press(words)
+    expect not counter.session.has_quit() and not has_question(screen)
+    expect_title(screen, "$1,181.00 more to pay")
+  }
+
+  screen = counter.press_at(2023, :other_income, "800\rRoyalties")
+  expect screen.contains("AMENDMENT STATEMENT")
+  expect_title(screen, "$1,321.00 more to pay")
+}
+
+test "r asks before it drops a correction, with its reason and its mark" {
+  var counter = Counter(interest_sample())
+  form_screen = counter.press_at(2023, :salary, "5000\tSecond job\rp")
+  expect_title(form_screen, "$1,711.89 more to pay")
+  corrected = counter.app.amendment
+
+  asking = counter.press("r")
+  expect asking.cut_text(restore_question).1 is some(below)
+    and below.lines()[1].contains("Salary and wages, 2023")
+  expect_title(asking, "$1,711.89 more to pay")
+  expect counter.press("\r" + down) == asking
+  expect counter.press(ctrl_c).contains(quit_question) and counter.press("n") == asking
+  expect not has_question(counter.press("p")) and counter.app.amendment == corrected
+
+  restored = counter.press("ry")
+  expect restored.contains("Salary and wages is as it was filed.") and not has_question(restored)
+  expect_title(restored, "No change to pay")
+  expect counter.app.amendment == interest_sample() and counter.press("r") == restored
+}
+
+test "a digit that answers a question doesn't reach the box under it" {
+  var counter = Counter()
+  box = counter.press_at(2023, :salary, "5000\r12")
+  expect counter.press(ctrl_c + "3") == box
+  expect counter.app.mode is :correcting(draft) and draft.figure == "12"
+}
+
 test "no keys, on any screen, crash the form or change what was filed" (
   choices: List<u8>,
   columns: u8,
