@@ -13,6 +13,7 @@ import ./amendment { Amendment }
 import ./app { App }
 import ./archive
 import ./case_file { Case, InvalidCase }
+import ./dialogs
 import ./view
 
 // No file is ever replaced, changed or removed, so the filed figures are safe on disk too.
@@ -56,6 +57,10 @@ fn save(edit app: App, folder: Path) {
 fn show(edit app: App, folder: Path) {
   // No action changes the filed figures. App's own claim covers its methods, but no free function.
   claim app.amendment.filed == old app.amendment.filed
+
+  // Nothing is restored unless she has just answered yes to a question.
+  claim before Amendment.restore(_, _) { last dialogs.ask(_, _) returned some(true) }
+  claim before Amendment.restore_all(_) { last dialogs.ask(_, _) returned some(true) }
 
   view.show(edit app, (edit current) => save(edit current, folder))
 }

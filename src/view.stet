@@ -99,6 +99,9 @@ fn form_and_reasons(edit app: App) {
 }
 
 fn form_keys(edit app: App) {
+  // A stray key on the form changes no entry. That takes a box or a question.
+  claim app.amendment.revised == old app.amendment.revised
+
   if ui.is_pressed(:left) { app.previous_year() }
   if ui.is_pressed(:right) { app.next_year() }
   if ui.is_pressed(:tab) { app.next_schedule() }

@@ -18,6 +18,8 @@ const end = "\x1b[F"
 const page_down = "\x1b[6~"
 const escape = "\x1b"
 const ctrl_c = "\x03"
+const ctrl_y = "\x19"
+const pasted_y = "\x1b[200~y\x1b[201~"
 
 // On a screen this tall, a schedule that isn't drawn isn't on the form.
 const whole_form = (80, 66)
@@ -439,6 +441,51 @@ test "a digit that answers a question doesn't reach the box under it" {
   box = counter.press_at(2023, :salary, "5000\r12")
   expect counter.press(ctrl_c + "3") == box
   expect counter.app.mode is :correcting(draft) and draft.figure == "12"
+}
+
+test "at every question, any character but y only closes it, and a y after that is too late" {
+  var counter = Counter(interest_sample())
+  _ = counter.press("5000\tSecond job\rp")
+  counter.app.clear_notice()
+  before = counter.app
+  opener = each("r", "R", "q", ctrl_c)
+
+  // A terminal sends the same for Esc and a quick letter as for Alt and that letter.
+  var answers: List<Text> = [escape, escape + "x", escape + "y", "ā", "ý", "円", "🙂"]
+  for code in 32..127 { answers.push("{Char(u8(code))}") }
+  for answer in answers.filter(answer => answer != "y") {
+    expect has_question(counter.press(opener))
+    expect not has_question(counter.press(answer)) and counter.app == before
+    _ = counter.press("y")
+    expect counter.app == before and not counter.session.has_quit()
+  }
+}
+
+test "at every question, a key that isn't a character leaves it open" {
+  var counter = Counter()
+  asking = counter.press("5000\r" + each("r", "R", "q", ctrl_c))
+  expect has_question(asking)
+  for key in ["\r", "\t", "\x7f", ctrl_y, down, left, right, end, page_down, pasted_y] {
+    expect counter.press(key) == asking
+  }
+}
+
+// Most of these letters are keys of the form. None of them opens a box or a page.
+const word_letters = "rRqyyYnpaeo ,"
+
+test "words typed on the form lose a correction only by ry, Ry or qy" (choices: List<u8>) {
+  var counter = Counter(interest_sample()), typed = ""
+  _ = counter.enter_rent()
+  corrected = counter.app.amendment.revised
+  for choice in choices.first_items(40) {
+    letter = "{Char(word_letters[Int(choice) % word_letters.size])}"
+    typed += letter
+    _ = counter.press(letter)
+    if counter.session.has_quit() or counter.app.amendment.revised != corrected {
+      expect typed.last_bytes(2) is "ry" | "Ry" | "qy"
+      return
+    }
+  }
 }
 
 test "no keys, on any screen, crash the form or change what was filed" (
