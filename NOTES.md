@@ -17,6 +17,7 @@
 11. Dates and marks change no worksheet figure, and restoring the entries brings interest and penalties to exactly zero.
 12. A credit's schedule is always on the form if that credit isn't 0.00, as filed or as revised.
 13. Leaving a schedule off the form changes no figure, total or reason, and the statement still explains every line that changed.
+14. `r` and `R` drop a correction only when `y` is the first character typed at their question.
 
 ## Other rules
 - A case whose filed figures don't follow from its rules is refused, since restoring the entries could then never bring the differences back to zero.
@@ -42,5 +43,6 @@
 - The screen is laid out for 80 by 24 or more, and on a smaller one some text is cut short. The panel names three of the corrections that lead to a line, and counts the others. A notice names up to five years for a schedule, and otherwise counts them.
 - A new statement's file can be read and written only by the officer (mode 600, unless her umask denies even her), from the moment it exists. Folders and earlier statements keep their permissions.
 - A saved statement never changes, even if she later restores the entries.
-- While there are corrections, and they, their marks or the date differ from the last statement that she saved, `q` on the form and Ctrl-C anywhere ask "Quit without saving?". A half-typed figure or date alone doesn't count. `n` or Esc returns her to where she was, with anything half-typed, and `y` or Ctrl-C quits. A signal ends the program without asking.
+- While there are corrections, and they, their marks or the date differ from the last statement that she saved, `q` on the form and Ctrl-C anywhere ask "Quit without saving?". A half-typed figure or date alone doesn't count. A no returns her to where she was, with anything half-typed, and `y` or Ctrl-C quits. A signal ends the program without asking.
+- At a question, Alt with a character answers no, since a terminal sends the same for Esc and then that character. Enter, the arrows, a paste and other keys that aren't characters leave it open. `r` on an entry that's as filed only says so, and doesn't ask.
 - The exit code is 0 after `q`, or `q` and then `y`. It's 130 if Ctrl-C quit at once, opened the question or answered it, 1 if the case, the terminal or the time zone can't be used, and 2 for a wrong command line.

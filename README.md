@@ -19,7 +19,7 @@ The schedule of a credit that's 0.00, both as filed and as revised, is left off 
 |-|-|
 | ↑ ↓, ← →, Tab | Choose a line, a year or the next schedule |
 | A digit or Enter | Correct an entry, with a reason if you like. `+50` adds to it, and `-50` takes from it |
-| `r`, `R` | Restore this entry, or all of them |
+| `r`, `R` | Restore this entry, or all of them. Both ask before they drop a correction |
 | `p` | Mark a corrected entry careless, or unmark it, in a case with interest rates. The form shows it with a `!` |
 | `n`, `w` | Go to the next change on the form, or read a line's whole chain of reasons |
 | `a` | Show every schedule, as for an expense that had no income, or for family credit that was received when none was due |
@@ -27,6 +27,10 @@ The schedule of a credit that's 0.00, both as filed and as revised, is left off 
 | `s` | Read the statement. Enter saves it as a new file in statements/, or in `--out FOLDER`, that only you can read |
 | `?` | List the keys |
 | `q`, Ctrl-C | Quit. Both ask first if there are corrections and they, their marks or the date are unsaved, and Ctrl-C works from any page or box |
+
+At a question, `y` answers yes. Esc or any other character answers no, and does nothing else.
+
+Type a reason before Enter, by pressing Tab in the entry's box. Once the box has closed, her words are taken as keys, and the questions don't stop all of them. A word with `ry` in it, such as "February", can still restore the entry, and letters such as `p` and `a` still do what the table says.
 
 A statement is private only where its folder can keep it so. On a disk that ignores modes, such as FAT or many SMB mounts, it's still saved, with that disk's permissions, and the form gives no warning. On a Mac, the save is refused if the folder's access list would let others in.
 

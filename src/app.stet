@@ -29,6 +29,7 @@ pub type Mode =
   | changing_date(DateDraft)
   | reading(Page)
   | reading_statement(Page)
+  | confirming_restore(Place)
   | confirming_restore_all
 
 pub type QuitKey = q | ctrl_c
@@ -162,13 +163,23 @@ pub fn App.apply(edit self, draft: Draft) {
   @lead_to_new_schedules(before)
 }
 
-pub fn App.restore(edit self) {
+pub fn App.ask_to_restore(edit self) {
   place = @entry_at_cursor() else return
+  if @amendment.has_changed(place) {
+    @mode = :confirming_restore(place)
+  } else {
+    @notice = as_filed_notice(place.line)
+  }
+}
+
+pub fn App.restore(edit self, place: Place) {
   before = @amendment
   @amendment.restore(place)
-  @notice = "{place.line.title} is as it was filed."
+  @notice = as_filed_notice(place.line)
   @lead_to_new_schedules(before)
 }
+
+fn as_filed_notice(line: Line) -> Text { "{line.title} is as it was filed." }
 
 pub fn App.restore_all(edit self) {
   @amendment.restore_all()

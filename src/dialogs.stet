@@ -2,6 +2,7 @@
 import extra/term_ui as ui
 import extra/tui { Style }
 import ./app { App, DateDraft, Draft, QuitKey }
+import ./returns { Place }
 
 pub fn correction(edit app: App, take draft: Draft) {
   place = draft.place
@@ -46,6 +47,14 @@ fn field(title: Str, edit value: Text, placeholder: Str) -> Bool {
   is_entered
 }
 
+pub fn confirm_restore(edit app: App, place: Place) {
+  consequence =
+    "{app.amendment.name(place)} goes back to what was filed, and loses any reason or mark."
+  is_yes = ask("Restore this entry?", consequence) else return
+  app.mode = :browsing
+  if is_yes { app.restore(place) }
+}
+
 pub fn confirm_restore_all(edit app: App) {
   is_yes =
     ask("Restore every entry?", "All the corrections and their reasons are dropped.") else return
@@ -66,7 +75,15 @@ fn ask(question: Str, consequence: Str) -> Bool? {
     ui.text(consequence)
     ui.label("y yes  n no", style: Style { dim: true })
     if ui.is_pressed(:char('y')) { answer = true }
-    if ui.is_pressed(:char('n')) or ui.is_pressed(:escape) { answer = false }
+    if ui.is_pressed(:escape) { answer = false }
+
+    // She may be typing words, and mustn't answer yes with a later y. Alt counts too, since Esc and
+    // a quick second key arrive that way.
+    ui.on_event(event => {
+      is_no = event is :key(:char(_) | :escape, mods) and not mods.has_ctrl
+      if is_no { answer = false }
+      is_no
+    })
   })
 
   answer

@@ -82,7 +82,8 @@ test "the exit code is 130 if Ctrl-C opened the question or answered it" {
     ("q\x03", 130),
     ("\x03y", 130),
     ("\x03\x03", 130),
-    ("\x03qy", 130),
+    ("\x03\ry", 130),
+    ("\x03qyqy", 0),
     ("\x03nqy", 0),
     ("qn\x03y", 130),
     ("\x03ns\rqq", 0),
@@ -101,7 +102,7 @@ test "a signal doesn't wait for an answer" {
 
 test "no single key quits with unsaved corrections, on the form, a page or a box" {
   run_as_written()
-  Stdin.after(1s, "1\r" + each("", "2", "2\tL", "d2", "R", "w", "s", "?"))
+  Stdin.after(1s, "1\r" + each("", "2", "2\tL", "d2", "r", "R", "w", "s", "?"))
   Stdin.after(2s, "{Char(u8(each(0..128)))}")
   Signals.after(3s, :term)
   _ = main()
@@ -221,8 +222,9 @@ test "a case whose rates are wrong exits with 1" {
 
 test "after a save or any other action, r still brings back the figure that was filed" {
   run_as_written()
-  action = each("s\rq", "sq", "wq", "a", "d2027-01-01\r", "?q", "Rn", "qn", "\x03n", "\r\tLate\r")
-  Stdin.after(1s, set_2023_salary + action + "r")
+  action =
+    each("s\rq", "sq", "wq", "a", "d2027-01-01\r", "?q", "rn", "Rn", "qn", "\x03n", "\r\tLate\r")
+  Stdin.after(1s, set_2023_salary + action + "ry")
   Stdin.after(2s, "q")
   expect main() == 0
   expect last_screen().contains("No change to pay")

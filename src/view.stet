@@ -58,6 +58,7 @@ pub fn show(edit app: App, save: fn(edit App)) {
       if ui.is_pressed(:enter) { save(edit app) }
       reader_keys(edit app)
     }
+    :confirming_restore(place) => dialogs.confirm_restore(edit app, place)
     :confirming_restore_all => dialogs.confirm_restore_all(edit app)
   }
 
@@ -111,7 +112,7 @@ fn form_keys(edit app: App) {
     if ui.is_pressed(:char(key)) { app.start_correction("{key}") }
   }
 
-  if ui.is_pressed(:char('r')) { app.restore() }
+  if ui.is_pressed(:char('r')) { app.ask_to_restore() }
   if ui.is_pressed(:char('R')) { app.mode = :confirming_restore_all }
   if ui.is_pressed(:char('p')) { app.toggle_careless() }
   if ui.is_pressed(:char('d')) { app.mode = :changing_date(DateDraft {}) }

@@ -124,9 +124,9 @@ test "n visits every change in turn" {
   }
 }
 
-test "r restores one entry, and R asks before it restores them all" {
+test "r restores one entry and R restores them all, if she says yes" {
   var counter = Counter()
-  expect counter.press("1\rr").contains("No change to pay") and counter.app.amendment == sample()
+  expect counter.press("1\rry").contains("No change to pay") and counter.app.amendment == sample()
   _ = counter.press("1\r" + right + "2\rRn")
   expect counter.app.amendment != sample()
   _ = counter.press("Ry")
@@ -244,8 +244,8 @@ test "the rent costs interest, and a penalty while it's marked" {
   expect_title(screen, "$1,014.67 more to pay")
   expect screen.lines()[1] == "As at 2026-06-30 Interest 174.67 Penalty 140.00 1 careless (!)"
 
-  _ = counter.press("r")
-  screen = counter.press_at(2022, :rental_expenses, "r")
+  _ = counter.press("ry")
+  screen = counter.press_at(2022, :rental_expenses, "ry")
   expect_title(screen, "No change to pay")
   expect screen.lines()[1] == "As at 2026-06-30 Interest 0.00 Penalty 0.00"
   screen = counter.enter_rent()
@@ -283,7 +283,7 @@ test "other corrections change what a careless one costs" {
     counter.press_at(2023, :salary, "5000\rp" + down + "1000\r"),
     "$1,904.56 more to pay",
   )
-  _ = counter.press("r")
+  _ = counter.press("ry")
   expect_title(counter.press_at(2023, :other_expenses, "4000\r"), "$442.10 more to pay")
   expect_title(counter.press("6000\r"), "$334.20 less to pay")
 }
@@ -350,7 +350,7 @@ test "q and Ctrl-C ask first, but only if there are corrections that no saved st
   (keys, asks) = each(
     ("", false),
     ("1\r", true),
-    ("1\rr", false),
+    ("1\rry", false),
     ("1\rs\rq", false),
     ("1\rs\rq2\r", true),
     ("1\rs\rq\r\tA reason\r", true),
@@ -369,7 +369,7 @@ test "a half-typed figure alone doesn't make Ctrl-C ask" {
   expect counter.session.has_quit()
 }
 
-test "Ctrl-C asks from anywhere, and after n or Esc she goes on as if it hadn't" {
+test "Ctrl-C asks from anywhere, and after a no she goes on as if it hadn't" {
   (before, after) = each(
     (down.repeat(20), down),
     (down + "25", "\r"),
@@ -377,6 +377,7 @@ test "Ctrl-C asks from anywhere, and after n or Esc she goes on as if it hadn't"
     (down + "25\tLate" + left, "t\r"),
     (down + "2x\r", "\x7f\r"),
     ("d2026-07-1" + left, "0\r"),
+    ("r", "y"),
     ("R", "y"),
     (right + right + end + "w" + page_down, down),
     ("s" + page_down, "\r"),
@@ -387,9 +388,8 @@ test "Ctrl-C asks from anywhere, and after n or Esc she goes on as if it hadn't"
   _ = asked.press("+1000\r" + before)
 
   // Nothing under the question gets a key.
-  expect asked.press(ctrl_c + each("", "7\t\rq" + down + page_down))
-    .contains("Quit without saving?")
-  expect asked.press(each("n", escape)) == screen
+  expect asked.press(ctrl_c + each("", "\t\r" + down + page_down)).contains("Quit without saving?")
+  expect asked.press(each("n", "7", "q", escape)) == screen
   expect asked.press(after) == undisturbed.press(after)
   expect asked.app == undisturbed.app and not asked.session.has_quit()
 }
@@ -736,7 +736,7 @@ test "a credit's schedule is new even if the filed return had workings there" {
   expect screen.contains("\nEarner credit 0.00 306.00")
   expect counter.app.statement_text().contains("Newly needed: Earner credit schedule")
 
-  screen = counter.press("r")
+  screen = counter.press("ry")
   expect_title(screen, "No change to pay")
   expect not screen.contains("Earner credit schedule")
 }
@@ -766,7 +766,7 @@ test "entering family credit received opens its schedule, though none is due" {
   expect counter.app.notice == "Opened: Family credit schedule 2022"
   expect counter.press("a")
     .contains("Family credit schedule NEW\n▸ Family credit received 0.00 500.00")
-  expect not counter.press("r").contains("Family credit schedule")
+  expect not counter.press("ry").contains("Family credit schedule")
 }
 
 test "the correction box has the filed figure and the current one" {
