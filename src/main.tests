@@ -139,6 +139,17 @@ test "each statement is saved in a new file, and the case is left alone" {
   expect Fs.files["case.json"] == sample_json
 }
 
+test "she's asked before she quits with a saved statement that's no longer true" {
+  run_as_written()
+  Stdin.after(1s, "+1000\rs\rq" + each("ry", "Ry", "9200\r") + each("q", "\x03"))
+  Stdin.after(2s, "ns\rqq")
+  code = main()
+  expect was_on_screen("Quit without saving?")
+  expect was_on_screen("The last saved statement is out of date.") and code == 0
+  expect io.read_text("statements/amendment-1.txt").contains("$175.00 more to pay")
+  expect io.read_text("statements/amendment-2.txt").contains("No change to pay")
+}
+
 test "a case survives even if it has a statement's name, in the statements' folder" {
   run_as_written()
   io.make_folders("work")

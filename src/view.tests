@@ -346,7 +346,7 @@ test "the order in which entries were marked doesn't make them unsaved" {
   expect counter.session.has_quit()
 }
 
-test "q and Ctrl-C ask first, but only if there are corrections that no saved statement has" {
+test "q and Ctrl-C ask first, but only if the corrections aren't those that she last saved" {
   (keys, asks) = each(
     ("", false),
     ("1\r", true),
@@ -355,6 +355,10 @@ test "q and Ctrl-C ask first, but only if there are corrections that no saved st
     ("1\rs\rq2\r", true),
     ("1\rs\rq\r\tA reason\r", true),
     ("d2026-07-01\r", false),
+    ("s\rqd2026-07-01\r", false),
+    ("1\rs\rqry", true),
+    ("1\rs\rqryqn", true),
+    ("1\rs\rqrys\rq", false),
     ("1\rs\rqd2026-07-01\r", true),
     ("1\rs\rqd2026-07-01\rd2026-06-30\r", false),
   )
