@@ -4,7 +4,7 @@ import ./amendment { Amendment }
 import ./formulas { formula_for }
 import ./lines { Line, Schedule }
 import ./reasons
-import ./returns { Place }
+import ./returns { Place, Returns }
 import ./statement
 import ./typed
 
@@ -253,6 +253,11 @@ pub fn App.mark_not_saved(edit self, reason: Str) {
 pub fn App.clear_notice(edit self) {
   @notice.clear()
   @is_notice_a_failure = false
+}
+
+// The figures that stand if she quits now.
+pub spec fn App.figures_on_record(self) -> Returns {
+  if @saved is some(saved) { saved.revised } else { @amendment.filed }
 }
 
 pub fn App.has_unsaved_corrections(self) -> Bool {

@@ -68,6 +68,11 @@ pub fn show(edit app: App, save: fn(edit App)) {
 }
 
 fn ask_or_quit(edit app: App, key: QuitKey) {
+  // One key never leaves other figures on record than those on the form.
+  claim if old app.exit is :staying and app.exit is :quitting(_) {
+    app.figures_on_record() == app.amendment.revised
+  }
+
   must_ask = app.exit is :staying and app.has_unsaved_corrections()
   app.exit = if must_ask { :asking(key) } else { :quitting(key) }
 }

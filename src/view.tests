@@ -367,6 +367,39 @@ test "q and Ctrl-C ask first, but only if the corrections aren't those that she 
   expect counter.session.has_quit() == not asks
 }
 
+// Each of these starts and ends on the form.
+const actions: List<Text> = [
+  "",
+  "1\r",
+  "2\r",
+  "9200\r",
+  "\r\tLate\r",
+  "p",
+  "ry",
+  "Ry",
+  "d2026-07-01\r",
+  right + "1\r",
+]
+
+test "one key quits just when the last statement is still true" {
+  var counter = Counter(interest_sample())
+
+  // Until she saves, it's as if the last statement had no corrections.
+  var on_record = counter.app.statement_text()
+  _ = counter.press("1\r" + each(actions))
+  if each(true, false) {
+    _ = counter.press("s\rq")
+    on_record = counter.app.statement_text()
+  }
+
+  _ = counter.press(each(actions))
+  current = counter.app.statement_text()
+  is_true = current == on_record
+    or [current, on_record].all(page => page.contains("Every line is as it was filed."))
+  expect counter.press(each("q", ctrl_c)).contains(quit_question) == not is_true
+  expect counter.session.has_quit() == is_true
+}
+
 test "a half-typed figure alone doesn't make Ctrl-C ask" {
   var counter = Counter()
   _ = counter.press("25" + ctrl_c)
