@@ -11,7 +11,7 @@
 5. A correction never changes an earlier year.
 6. Every calculated line that changes has at least one reason, every reason given had an effect, and following them always ends at a correction.
 7. No figure counts from a schedule that the officer can't see.
-8. No single key quits with unsaved corrections before asking her.
+8. No single key quits while the form's corrections differ from those in the last saved statement, or she has some and has saved none.
 9. The total is exactly the changes in balance plus the interest and penalties, and each overdue day counts once, at one rate.
 10. A year has a penalty only if the careless entries raised its balance, and its shortfall never exceeds its rise.
 11. Dates and marks change no worksheet figure, and restoring the entries brings interest and penalties to exactly zero.
@@ -43,6 +43,6 @@
 - The screen is laid out for 80 by 24 or more, and on a smaller one some text is cut short. The panel names three of the corrections that lead to a line, and counts the others. A notice names up to five years for a schedule, and otherwise counts them.
 - A new statement's file can be read and written only by the officer (mode 600, unless her umask denies even her), from the moment it exists. Folders and earlier statements keep their permissions.
 - A saved statement never changes, even if she later restores the entries.
-- While there are corrections, and they, their marks or the date differ from the last statement that she saved, `q` on the form and Ctrl-C anywhere ask "Quit without saving?". A half-typed figure or date alone doesn't count. A no returns her to where she was, with anything half-typed, and `y` or Ctrl-C quits. A signal ends the program without asking.
+- While there are corrections, and they, their marks or the date differ from the last statement that she saved, `q` on the form and Ctrl-C anywhere ask "Quit without saving?". With no corrections, they ask just when the last statement that she saved in this run had some, and say that it's out of date. A half-typed figure or date alone doesn't count. A no returns her to where she was, with anything half-typed, and `y` or Ctrl-C quits. A signal ends the program without asking.
 - At a question, Alt with a character answers no, since a terminal sends the same for Esc and then that character. Enter, the arrows, a paste and other keys that aren't characters leave it open. `r` on an entry that's as filed only says so, and doesn't ask.
 - The exit code is 0 after `q`, or `q` and then `y`. It's 130 if Ctrl-C quit at once, opened the question or answered it, 1 if the case, the terminal or the time zone can't be used, and 2 for a wrong command line.

@@ -26,11 +26,13 @@ The schedule of a credit that's 0.00, both as filed and as revised, is left off 
 | `d` | Change the date that the statement is as at. It starts as `--date YYYY-MM-DD`, or else today's local date |
 | `s` | Read the statement. Enter saves it as a new file in statements/, or in `--out FOLDER`, that only you can read |
 | `?` | List the keys |
-| `q`, Ctrl-C | Quit. Both ask first if there are corrections and they, their marks or the date are unsaved, and Ctrl-C works from any page or box |
+| `q`, Ctrl-C | Quit. Both ask first if there are corrections and they, their marks or the date are unsaved, or if she has restored the corrections that she last saved. Ctrl-C works from any page or box |
 
 At a question, `y` answers yes. Esc or any other character answers no, and does nothing else.
 
 Type a reason before Enter, by pressing Tab in the entry's box. Once the box has closed, her words are taken as keys, and the questions don't stop all of them. A word with `ry` in it, such as "February", can still restore the entry, and letters such as `p` and `a` still do what the table says.
+
+Corrections aren't kept between runs. A saved statement can't be loaded, so to go on with one, type its corrections again.
 
 A statement is private only where its folder can keep it so. On a disk that ignores modes, such as FAT or many SMB mounts, it's still saved, with that disk's permissions, and the form gives no warning. On a Mac, the save is refused if the folder's access list would let others in.
 

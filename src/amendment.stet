@@ -136,6 +136,8 @@ pub fn Amendment.has_changed(self, place: Place) -> Bool {
   @revised.get(place) != @filed.get(place)
 }
 
+pub fn Amendment.has_corrections(self) -> Bool { @revised != @filed }
+
 pub fn Amendment.name(self, place: Place) -> Text {
   "{place.line.title}, {@year_number(place.year)}"
 }

@@ -260,9 +260,11 @@ pub spec fn App.figures_on_record(self) -> Returns {
   if @saved is some(saved) { saved.revised } else { @amendment.filed }
 }
 
-pub fn App.has_unsaved_corrections(self) -> Bool {
-  @amendment.revised != @amendment.filed
-    and not (@saved is some(saved) and saved.value == @amendment)
+// A new date counts only while there are corrections, since otherwise nothing is owed at any date.
+pub fn App.has_unsaved_changes(self) -> Bool {
+  saved = @saved else return @amendment.has_corrections()
+  if @amendment.has_corrections() { return saved.value != @amendment }
+  saved.revised != @amendment.revised
 }
 
 // Names the schedules that have just opened, and moves to this year's first entry in them.

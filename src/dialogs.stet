@@ -63,8 +63,13 @@ pub fn confirm_restore_all(edit app: App) {
 }
 
 pub fn confirm_quit(edit app: App, key: QuitKey) {
-  is_yes =
-    ask("Quit without saving?", "These corrections aren't in a saved statement yet.") else return
+  consequence = if app.amendment.has_corrections() {
+    "These corrections aren't in a saved statement yet."
+  } else {
+    "The last saved statement is out of date."
+  }
+
+  is_yes = ask("Quit without saving?", consequence) else return
   app.exit = if is_yes { :quitting(key) } else { :staying }
 }
 

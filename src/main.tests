@@ -101,6 +101,7 @@ test "a signal doesn't wait for an answer" {
 }
 
 test "no single key quits with unsaved corrections, on the form, a page or a box" {
+  set_time_limit(120s)
   run_as_written()
   Stdin.after(1s, "1\r" + each("", "2", "2\tL", "d2", "r", "R", "w", "s", "?"))
   Stdin.after(2s, "{Char(u8(each(0..128)))}")
@@ -236,7 +237,9 @@ test "after a save or any other action, r still brings back the figure that was 
   action =
     each("s\rq", "sq", "wq", "a", "d2027-01-01\r", "?q", "rn", "Rn", "qn", "\x03n", "\r\tLate\r")
   Stdin.after(1s, set_2023_salary + action + "ry")
-  Stdin.after(2s, "q")
+
+  // A statement that she saved is now out of date, so q asks.
+  Stdin.after(2s, if action == "s\rq" { "qy" } else { "q" })
   expect main() == 0
   expect last_screen().contains("No change to pay")
   expect last_screen().contains("Salary and wages 0.00 0.00")

@@ -73,7 +73,7 @@ fn ask_or_quit(edit app: App, key: QuitKey) {
     app.figures_on_record() == app.amendment.revised
   }
 
-  must_ask = app.exit is :staying and app.has_unsaved_corrections()
+  must_ask = app.exit is :staying and app.has_unsaved_changes()
   app.exit = if must_ask { :asking(key) } else { :quitting(key) }
 }
 

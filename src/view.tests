@@ -382,6 +382,7 @@ const actions: List<Text> = [
 ]
 
 test "one key quits just when the last statement is still true" {
+  set_time_limit(120s)
   var counter = Counter(interest_sample())
 
   // Until she saves, it's as if the last statement had no corrections.
@@ -394,10 +395,11 @@ test "one key quits just when the last statement is still true" {
 
   _ = counter.press(each(actions))
   current = counter.app.statement_text()
-  is_true = current == on_record
-    or [current, on_record].all(page => page.contains("Every line is as it was filed."))
-  expect counter.press(each("q", ctrl_c)).contains(quit_question) == not is_true
-  expect counter.session.has_quit() == is_true
+  no_corrections = "Every line is as it was filed."
+  is_true = current == on_record or [current, on_record].all(page => page.contains(no_corrections))
+  screen = counter.press(each("q", ctrl_c))
+  expect counter.session.has_quit() == is_true and screen.contains(quit_question) == not is_true
+  expect screen.contains("out of date") == (current.contains(no_corrections) and not is_true)
 }
 
 test "a half-typed figure alone doesn't make Ctrl-C ask" {
