@@ -7,7 +7,7 @@ import ./lines { Line }
 import ./model { DrawnAmendment, DrawnCase, DrawnCorrection, model_needs, model_text }
 import ./money { Money }
 import ./reasons
-import ./returns { Place }
+import ./returns { Place, Returns }
 import ./statement
 import ./wording
 
@@ -806,6 +806,37 @@ test "entering family credit received opens its schedule, though none is due" {
   expect counter.press("a")
     .contains("Family credit schedule NEW\n▸ Family credit received 0.00 500.00")
   expect not counter.press("ry").contains("Family credit schedule")
+}
+
+fn has_family_hint(screen: Str) -> Bool {
+  has_all_of(panel_of(screen), "No family credit is due. If any was received, press a to enter it.")
+}
+
+test "a child's panel leads her to family credit that has to be paid back" {
+  var counter = Counter(size: each((80, 24), (wide_screen, 24)))
+  _ = counter.press_at(2023, :salary, "30000\r")
+  expect not has_family_hint(counter.press_at(2023, :children, ""))
+  screen = counter.press("1\r")
+  expect has_family_hint(screen)
+  expect_title(screen, "$7,865.00 more to pay")
+  expect not has_family_hint(counter.press("a"))
+
+  expect_title(counter.press_at(2023, :family_received, "3000\r"), "$10,865.00 more to pay")
+  expect counter.press("a").contains("Family credit received 0.00 3,000.00")
+  expect not has_family_hint(counter.press_at(2023, :children, ""))
+}
+
+test "there's no hint about family credit if some is due, or the year has none" {
+  var counter = Counter()
+  _ = counter.press_at(2023, :salary, "30000\r")
+  _ = counter.press_at(2023, :children, "2\r")
+  expect counter.app.amendment.revised.get(at(2023, :family_credit)) == 3_154
+  expect not has_family_hint(counter.press_at(2023, :children, ""))
+
+  var years = copy sample().filed.years
+  years[2].rules.family_credit = none
+  counter = Counter(amendment_of(Returns(0, 0, years)))
+  expect not has_family_hint(counter.press_at(2023, :children, "1\r"))
 }
 
 test "the correction box has the filed figure and the current one" {
