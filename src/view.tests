@@ -839,6 +839,22 @@ test "there's no hint about family credit if some is due, or the year has none" 
   expect not has_family_hint(counter.press_at(2023, :children, "1\r"))
 }
 
+test "wherever family credit could have been received, she sees its entry or how to reach it" (
+  drawn: DrawnCase,
+  corrections: List<DrawnCorrection>,
+) {
+  amended = drawn.amended(corrections)
+  var counter = Counter(amended, whole_form)
+  _ = counter.press(each("", "a"))
+  for year in amended.revised.years {
+    could_receive = year.sheet.get(:children) != 0 and year.rules.family_credit is not none
+    screen = counter.press_at(year.number, :children, "")
+    has_entry = screen.contains("▸ Family credit received")
+    expect has_family_hint(screen) == (could_receive and not has_entry)
+    expect not has_family_hint(counter.press(down))
+  }
+}
+
 test "the correction box has the filed figure and the current one" {
   var counter = Counter()
   expect counter.press("12\r\r").contains("Filed 9,200.00, now 12.00")
