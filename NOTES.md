@@ -1,7 +1,7 @@
 # Notes
 
 ## Open questions about the spec
-- **Should the family credit schedule stay when its credit is 0.00, but some was received?** The ticket would leave it off. But Family credit received is on that schedule, and is paid back through the balance, so hiding it would break rule 7. For now the schedule is needed whenever that entry isn't 0.00, as filed or as revised, and it opens and is announced like any other.
+None.
 
 ## Rules that must always hold
 1. Each year is calculated under its own rules and rounding.
@@ -23,7 +23,7 @@
 - A case whose filed figures don't follow from its rules is refused, since restoring the entries could then never bring the differences back to zero.
 - The worksheets borrow New Zealand's vocabulary, but are simplified and made up. There are no levies, partner's income or time limit on amending.
 - A line's reasons are those of its changed inputs that had an effect, in the order of its formula. An input had no effect if switching it alone, between its filed and revised figures, leaves the line's rounded figure the same both times: with the line's other inputs as filed, and with them as revised. That goes by the year's own rules. So inputs that matter only together are both given.
-- A return needs the business, rental or loss schedule when any of its figures isn't 0. It needs a credit's schedule only when the line Family credit, Earner credit or Donation credit isn't 0, or for the family credit, when some was received. The workings of a credit that comes to nothing don't count as figures under rule 7, since nothing outside their schedule uses them.
+- A return needs the business, rental or loss schedule when any of its figures isn't 0. It needs a credit's schedule only when the line Family credit, Earner credit or Donation credit isn't 0, or for the family credit, when Family credit received isn't 0. The workings of a credit that comes to nothing don't count as figures under rule 7, since nothing outside their schedule uses them.
 - An optional schedule is on the form while the filed or the revised return needs it. It's new if only the revised one does, even if the filed one had workings there.
 - A schedule that isn't needed is never announced, and she isn't led to it. Tab and `n` pass over it, unless `a` is showing it, with its figures, as "not needed".
 - A loss is used as early as it can be. It comes off net income, and then the rest is rounded.

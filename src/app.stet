@@ -94,6 +94,14 @@ fn App.shows(self, place: Place) -> Bool {
   @shows_all_schedules or @amendment.needs(place.year, place.line.schedule)
 }
 
+// Someone with a child may have received family credit, though none is due and its entry is hidden.
+pub fn App.could_miss_family_credit(self) -> Bool {
+  year = @amendment.revised.years[@year]
+  year.sheet.get(:children) > 0
+    and year.rules.family_credit is not none
+    and not @shows(Place { year: @year, line: :family_received })
+}
+
 // Returns the chosen line, or the next one that's on the form.
 pub fn App.cursor(self) -> Place {
   visible = @visible_lines()

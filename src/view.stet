@@ -95,11 +95,11 @@ fn form_and_reasons(edit app: App) {
     if columns >= wide_screen {
       ui.row(height: :fill, () => {
         ui.column(width: :fixed(78), () => form.line_table(edit app))
-        why_panel.show(app.amendment, app.cursor(), :fill)
+        why_panel.show(app, :fill)
       })
     } else {
       form.line_table(edit app)
-      why_panel.show(app.amendment, app.cursor(), :at_most(max(rows - min_form_rows, 0)))
+      why_panel.show(app, :at_most(max(rows - min_form_rows, 0)))
     }
   })
 }

@@ -2,6 +2,7 @@
 import extra/term_ui as ui
 import extra/tui { Style }
 import ./amendment { Amendment }
+import ./app { App }
 import ./formulas { formula_for }
 import ./lines { Line }
 import ./reasons
@@ -14,17 +15,23 @@ const min_rows = 6
 // Any number of corrections can lead to a line, and naming them all could crowd out its causes.
 const max_corrections_named = 3
 
-pub fn show(amended: Amendment, place: Place, height: ui.Length) {
-  ui.panel(amended.name(place), width: :fill, height: height, () => ui.row(() => {
+pub fn show(app: App, height: ui.Length) {
+  place = app.cursor()
+  ui.panel(app.amendment.name(place), width: :fill, height: height, () => ui.row(() => {
     // This empty column holds the panel open to its least height.
     ui.column(width: :fixed(0), height: :fixed(min_rows), () => {})
     ui.column(width: :fill, () => {
-      if place.line.is_entry() { entry(amended, place) } else { calculation(amended, place) }
+      if place.line.is_entry() { entry(app, place) } else { calculation(app.amendment, place) }
     })
   }))
 }
 
-fn entry(amended: Amendment, place: Place) {
+fn entry(app: App, place: Place) {
+  amended = app.amendment
+  if place.line is :children and app.could_miss_family_credit() {
+    item("Check", "No family credit is due. If any was received, press a to enter it.")
+  }
+
   // A new schedule's other entries may be below the edge of the form.
   schedule = place.line.schedule
   if amended.is_newly_needed(place.year, schedule) {
