@@ -312,6 +312,25 @@ test "the form has the model's interest and penalties" (drawn: DrawnAmendment) {
   expect counter.press("").contains("As at {amended.date} Interest {interest} Penalty {penalty}")
 }
 
+test "marking the rent's expenses says that it adds no penalty, and marking the rents doesn't" {
+  var counter = Counter(interest_sample())
+  var screen = counter.press_at(2022, :rents, "18000\r14000\rp")
+  expect screen.contains("\nRental expenses is now marked careless, but that adds no penalty.\n")
+  expect_title(screen, "$874.67 more to pay")
+  screen = counter.press_at(2022, :rents, "p")
+  expect screen.contains("\nRents received is now marked careless.\n")
+  expect_title(screen, "$1,014.67 more to pay")
+}
+
+test "a mark that lowers the penalty adds none" {
+  var counter = Counter(interest_sample())
+  _ = counter.press_at(2023, :other_income, "4000\r" + down + "1000\r")
+  expect counter.press_at(2023, :salary, "5000\rp").contains("Penalty 175.00")
+  expect counter.press_at(2023, :other_expenses, "p").contains("Penalty 140.00")
+  expect counter.app.notice == "Other expenses is now marked careless, but that adds no penalty."
+  expect counter.press("p").contains("\nOther expenses is no longer marked careless.\n")
+}
+
 test "a mark is still drawn beside the widest figures" {
   var counter = Counter(interest_sample())
   expect counter.press_at(2021, :tax_withheld, "99999999.99\rp")
