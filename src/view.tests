@@ -331,6 +331,22 @@ test "a mark that lowers the penalty adds none" {
   expect counter.press("p").contains("\nOther expenses is no longer marked careless.\n")
 }
 
+test "p warns of just the new marks that don't raise the model's penalties" (
+  drawn: DrawnAmendment,
+) {
+  var app = App("Mere", drawn.amended())
+  app.shows_all_schedules = true
+  for place in app.amendment.changes().filter(place => place.line.is_entry()) {
+    before = drawn.model_charges(app.amendment).sum(year => year.penalty)
+    app.year = place.year
+    app.line = place.line
+    app.toggle_careless()
+    after = drawn.model_charges(app.amendment).sum(year => year.penalty)
+    expect app.notice.ends_with("but that adds no penalty.")
+      == (app.amendment.careless.has(place) and after <= before)
+  }
+}
+
 test "a mark is still drawn beside the widest figures" {
   var counter = Counter(interest_sample())
   expect counter.press_at(2021, :tax_withheld, "99999999.99\rp")
