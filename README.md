@@ -20,7 +20,7 @@ The schedule of a credit that's 0.00, both as filed and as revised, is left off 
 | ↑ ↓, ← →, Tab | Choose a line, a year or the next schedule |
 | A digit or Enter | Correct an entry, with a reason if you like. `+50` adds to it, and `-50` takes from it |
 | `r`, `R` | Restore this entry, or all of them. Both ask before they drop a correction |
-| `p` | Mark a corrected entry careless, or unmark it, in a case with interest rates. The form shows it with a `!` |
+| `p` | Mark a corrected entry careless, or unmark it, in a case with interest rates. The form shows it with a `!`, and says so if a new mark doesn't raise the total penalty of all the years |
 | `n`, `w` | Go to the next change on the form, or read a line's whole chain of reasons |
 | `a` | Show every schedule, as for an expense that had no income, or for family credit that was received when none was due |
 | `d` | Change the date that the statement is as at. It starts as `--date YYYY-MM-DD`, or else today's local date |

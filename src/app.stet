@@ -1,6 +1,7 @@
 // The state of the form, and what the officer can do to it. It knows nothing about the screen.
 import time { Date }
 import ./amendment { Amendment }
+import ./charges
 import ./formulas { formula_for }
 import ./lines { Line, Schedule }
 import ./reasons
@@ -199,6 +200,7 @@ pub fn App.toggle_careless(edit self) {
 
   place = @cursor()
   title = place.line.title
+  penalty_before = charges.totals(@amendment).penalty
   @amendment.toggle_careless(place) catch refusal {
     @notice = match refusal {
       :no_rates => "This case has no interest rates, so nothing can be marked careless."
@@ -209,8 +211,13 @@ pub fn App.toggle_careless(edit self) {
     return
   }
 
-  @notice =
-    "{title} is {if @amendment.careless.has(place) { "now" } else { "no longer" }} marked careless."
+  @notice = if not @amendment.careless.has(place) {
+    "{title} is no longer marked careless."
+  } else if charges.totals(@amendment).penalty > penalty_before {
+    "{title} is now marked careless."
+  } else {
+    "{title} is now marked careless, but that adds no penalty."
+  }
 }
 
 // A date that's refused stays in its box, to be mended. A blank keeps the one that it has.
