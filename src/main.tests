@@ -226,6 +226,15 @@ test "with rates, the saved statement has the interest and the penalty as at --d
   expect saved.contains("Rents received, 2022: 0.00 → 18,000.00 (+18,000.00), careless")
 }
 
+test "an unlikely --date has a warning from the start, but only in a case with rates" {
+  run_as_written()
+  has_rates = each(true, false)
+  if has_rates { Fs.files["case.json"] = copy interest_sample_json }
+  Env.arguments = ["case.json", "--date", "2062-06-30"]
+  Stdin.after(1s, "q")
+  expect main() == 0 and was_on_screen("(check this date)") == has_rates
+}
+
 test "a case whose rates are wrong exits with 1" {
   run_as_written()
   Fs.files["case.json"] = interest_sample_json.replace("2024-02-07", "2023-03-31")

@@ -270,6 +270,29 @@ test "the interest follows the date" {
   expect counter.press("d2025-02-29\r" + escape).contains("As at 2025-05-08 Interest 95.39")
 }
 
+const date_warning = "(check this date)"
+
+test "a date with a mistyped year is still used, but has a warning that stays" {
+  var counter = Counter(interest_sample())
+  _ = counter.enter_rent()
+  for (date, is_warned_of, owed) in [
+    ("2062-06-30", true, "3,368.66"),
+    ("0226-06-30", true, "700.00"),
+    ("2021-03-30", true, "700.00"),
+    ("2021-03-31", false, "700.00"),
+    ("2035-03-31", false, "1,480.86"),
+    ("2035-04-01", true, "1,481.05"),
+  ] {
+    for keys in ["d{date}\r", down] {
+      screen = counter.press(keys)
+      expect screen.contains("As at {date} {date_warning}") == is_warned_of
+      expect_title(screen, "${owed} more to pay")
+    }
+
+    expect not counter.app.statement_text().contains(date_warning)
+  }
+}
+
 test "moving income a year earlier costs interest and a penalty, though the tax is the same" {
   var counter = Counter(interest_sample())
   _ = counter.press_at(2024, :sales, "90700\r")
