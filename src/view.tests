@@ -1,5 +1,8 @@
 // A Session runs the view with no terminal.
-import ./fixtures { Cents, amendment_of, at, day, interest_sample, returns_of, sample, sample_json }
+import time { Date }
+import ./fixtures {
+  Cents, amendment_of, at, day, interest_sample, returns_of, sample, sample_json, sample_rates,
+}
 import ./amendment { Amendment }
 import ./case_file
 import ./charges
@@ -7,7 +10,8 @@ import ./lines { Line }
 import ./model { DrawnAmendment, DrawnCase, DrawnCorrection, model_needs, model_text }
 import ./money { Money }
 import ./reasons
-import ./returns { Place, Returns }
+import ./returns { Place, Returns, Year, YearNumber }
+import ./rules { Rules }
 import ./statement
 import ./wording
 
@@ -291,6 +295,41 @@ test "a date with a mistyped year is still used, but has a warning that stays" {
 
     expect not counter.app.statement_text().contains(date_warning)
   }
+}
+
+// Opens a case with rates and these years, and looks for the warning. Dates are compared as
+// numbers, such as 20260630, since ten years after a case may be past the last date there is.
+fn expect_right_warning(first: YearNumber, last: YearNumber, date: Date) {
+  var years = List<Year>(), rates = sample_rates()
+  rates[0].from = day("0000-01-01")
+  for number in first..=last {
+    year_rules = Rules { ..fixtures.usual_rules, due: day("{number}-04-01"), penalty_percent: 20 }
+    years.push(Year { number, rules: year_rules, sheet: fixtures.sheet_of([]) })
+  }
+
+  var counter = Counter(Amendment(Returns(0, 0, years), rates, date))
+  digits = date.year * 10_000 + date.month * 100 + date.day
+  is_likely = first * 10_000 + 331 <= digits <= (last + 10) * 10_000 + 331
+  expect counter.press("").contains("As at {date} {date_warning}") == not is_likely
+}
+
+test "whatever its years, a case warns of just the dates that are far from them" (
+  first: YearNumber,
+  extra_years: u8,
+  date: Date,
+) {
+  last = min(first + extra_years % 15, 9999)
+  expect_right_warning(first, last, date)
+  for year in [first, min(last + 10, 9999)] {
+    for month_and_day in ["01-01", "03-30", "03-31", "04-01", "12-31"] {
+      expect_right_warning(first, last, day("{year}-{month_and_day}"))
+    }
+  }
+}
+
+test "the warning is right at the ends of the calendar" {
+  year = each(1000, 9989, 9990, 9999)
+  expect_right_warning(year, year, day(each("0000-01-01", "9999-12-31")))
 }
 
 test "moving income a year earlier costs interest and a penalty, though the tax is the same" {
