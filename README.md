@@ -13,6 +13,8 @@ Mere left a year's rent off her 2022 return. Press → once and ↓ three times,
 
 This is the same case with interest rates, where that rent costs $874.67. Go back to the rents and press `p` to mark them careless, and it's $1,014.67. The statement ends with the workings of the interest and the penalty.
 
+In a case with rates, the form shows "(check this date)" while the date is before 31 March of the first year, or more than ten years after 31 March of the last. The date is still used, and the statement has no warning. A slip inside that range, such as 2029 for 2026, isn't caught.
+
 The schedule of a credit that's 0.00, both as filed and as revised, is left off the form, though the statement still explains any of its lines that changed. The family credit schedule stays if some of that credit was received, since it has to be paid back. When that schedule is left off, in a year that has a family credit and a child on the revised return, the panel for Dependent children says to press `a` and enter any that was received.
 
 | Key | What it does |

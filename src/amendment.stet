@@ -6,6 +6,8 @@ import ./lines { Line, Schedule }
 import ./money { Amount, Money }
 import ./returns { Place, Returns, Year, only_enters, same_rules }
 
+const max_likely_years_late = 10
+
 pub type MarkRefusal = no_rates | calculated | as_filed
 
 // `notes` has the officer's reason for each correction that she gave one for, and `date` is the day
@@ -92,6 +94,17 @@ pub fn Amendment.set_date(edit self, date: Date) {
   claim @date == date and @revised == old @revised
 
   @date = date
+}
+
+// A date that's before the first year's end, or long after the last's, may have been mistyped.
+pub fn Amendment.has_unlikely_date(self) -> Bool {
+  require @year_count() > 0
+
+  // These aren't Dates, since the latest can be after the year 9999.
+  earliest = (@year_number(0), 3, 31)
+  latest = (@year_number(@year_count() - 1) + max_likely_years_late, 3, 31)
+  date = (Int(@date.year), Int(@date.month), Int(@date.day))
+  date < earliest or date > latest
 }
 
 // Says why this line can't be marked careless, or returns none if it can.

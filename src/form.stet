@@ -13,8 +13,12 @@ const careless_mark = "!"
 
 // This wraps if it has to, since a figure that's cut short would be misread.
 pub fn charges_row(amended: Amendment, totals: Totals) {
+  var runs: List<Run> = [Run { text: "As at {amended.date}" }]
+  if amended.has_unlikely_date() {
+    runs.push(Run { text: " (check this date)", style: Style { color: :red, bold: true } })
+  }
+
   var parts: List<Text> = [
-    "As at {amended.date}",
     "Interest {money.format_wide(totals.interest)}",
     "Penalty {money.format_wide(totals.penalty)}",
   ]
@@ -22,7 +26,8 @@ pub fn charges_row(amended: Amendment, totals: Totals) {
     parts.push("{amended.careless.size.with_commas()} careless ({careless_mark})")
   }
 
-  ui.column(padding: (1, 0), () => ui.text(parts.join("   ")))
+  for part in parts { runs.push(Run { text: "   {part}" }) }
+  ui.column(padding: (1, 0), () => ui.styled_text(runs))
 }
 
 pub fn year_strip(app: App) {

@@ -1059,6 +1059,7 @@ test "the panel is whole even when every entry has been corrected" {
     }
   }
 
+  amended.set_date(day(each("2026-06-30", "2062-06-30")))
   expect_whole_panels(amended, (each(80, wide_screen), 24))
 }
 
