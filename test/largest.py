@@ -88,6 +88,10 @@ rates = [
 with amending({"interest_rates": rates, "years": years}, "--date", "2026-06-30") as press:
     press("0.01\rp", "careless")
     press("\x1b[B" * 8 + "0\rp", "withheld")
+    press("d0226-06-30\r", "(check")
+    press("r", "Restore")
+    press("y", "was")
+    press("0\rp", "marked")
     press("d9999-12-31\r", "statement")
 
 statement = read_statement(2)
