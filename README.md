@@ -32,7 +32,7 @@ The schedule of a credit that's 0.00, both as filed and as revised, is left off 
 
 At a question, `y` answers yes. Esc or any other character answers no, and does nothing else.
 
-Type a reason before Enter, by pressing Tab in the entry's box. Once the box has closed, her words are taken as keys, and the questions don't stop all of them. A word with `ry` in it, such as "February", can still restore the entry, and letters such as `p` and `a` still do what the table says.
+Type a reason before Enter, by pressing Tab in the entry's box. Once the box has closed, her words are taken as keys, and the questions don't stop all of them. A word with `ry` in it, such as "February", can still restore the entry, and one with `Ry`, such as "Ryan", restores them all. Digits, and letters such as `p`, still do what the table says.
 
 Corrections aren't kept between runs. A saved statement can't be loaded, so to go on with one, type its corrections again.
 
@@ -56,7 +56,9 @@ Two things are only tested, for every rule. One is that each key, and each figur
 | A case that loads has the file's own taxpayer, years, rules, entries, opening losses and interest rates. Its years are consecutive, and its balances, other filed figures, due dates and penalties meet the conditions under "Case files". | Reading the file and its JSON, and that every good case is accepted |
 | Every calculated line, filed or revised, equals what its formula gives for that year. | That each formula is right, and uses the right one of that year's rates and roundings. The rules on losses below are the exception |
 | The form starts with the filed figures that were loaded, and no key changes them. A correction changes no other entry and no earlier year. | That the filed figures also stay the same between keys, and that the form gets and keeps the case's own interest rates and taxpayer |
-| The program never removes a file. It writes only new, private files, and reports a save only after writing one. On some shared folders, though, two counters that save at the same instant could both take the same name. | What's in the file, that the disk keeps it private, and asking before she quits |
+| The program never removes a file. It writes only new, private files, and reports a save only after writing one. On some shared folders, though, two counters that save at the same instant could both take the same name. | What's in the file, and that the disk keeps it private |
+| No key on the form itself changes a worksheet figure, and `r` and `R` restore nothing until a question is answered yes. | Which keys answer yes or no, and that the question names the right entry |
+| `q` and Ctrl-C quit without asking only if the worksheet figures are as they were at her last save, or as filed if she hasn't saved. | Asking about an unsaved reason, mark or date, not asking needlessly, and that no other key quits |
 | A carried loss, ordinary or ring-fenced, is used only once. What's been used plus what's still carried equals the opening loss plus the losses made, and what's carried is never negative. | What a loss does to the credits |
 | A loss comes off income only once. Before rounding, taxable income is the year's income, less its allowed expenses and the losses brought in, plus the losses carried on. | The share of mortgage interest that's allowed |
 | Whenever the entries are back at what was filed, every difference is exactly zero, and so are the interest and the penalties. | |
@@ -70,7 +72,7 @@ Two things are only tested, for every rule. One is that each key, and each figur
 | Nothing that's left off the form counts toward the balance. A hidden figure other than 0 is never an entry, and isn't used by a listed line or carried to the next year. | |
 
 ## How the rest is tested
-The formulas are compared with hand-worked returns, and with a separate plain model in src/model.tests, on generated rules and corrections. The model also has the penalties, and counts interest a day at a time, and the printed workings of both are checked against it. Generated cases are also written as files and loaded, drawn on the form, and printed as statements that are read back figure by figure. Each printed rule is read back into a formula, and each printed working is worked out again from its own numbers. Generated notices, reasons and statements are checked to be drawn whole at 80 by 24. Every ASCII key is tried on the form, each page and each box, to see that none quits without asking. The keys, the dialogs and saving have examples, and the largest case, of 9,000 years, runs through the built program, both without rates and with 100 of them.
+The formulas are compared with hand-worked returns, and with a separate plain model in src/model.tests, on generated rules and corrections. The model also has the penalties, and counts interest a day at a time, and the printed workings of both are checked against it. Generated cases are also written as files and loaded, drawn on the form, and printed as statements that are read back figure by figure. Each printed rule is read back into a formula, and each printed working is worked out again from its own numbers. Generated notices, reasons and statements are checked to be drawn whole at 80 by 24. Every ASCII key is tried on the form, each page and each box, to see that none quits without asking, and every printable one at each question, to see that only `y` answers yes. The hint about family credit, the notice of a mark that adds no penalty and the warning about a date are checked on generated cases. The keys, the dialogs and saving have examples, and the largest case, of 9,000 years, runs through the built program, both without rates and with 100 of them.
 
 Overflow, indexes and the range of each entry are checked as the program runs.
 
