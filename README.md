@@ -57,8 +57,8 @@ Two things are only tested, for every rule. One is that each key, and each figur
 | Every calculated line, filed or revised, equals what its formula gives for that year. | That each formula is right, and uses the right one of that year's rates and roundings. The rules on losses below are the exception |
 | The form starts with the filed figures that were loaded, and no key changes them. A correction changes no other entry and no earlier year. | That the filed figures also stay the same between keys, and that the form gets and keeps the case's own interest rates and taxpayer |
 | The program never removes a file. It writes only new, private files, and reports a save only after writing one. On some shared folders, though, two counters that save at the same instant could both take the same name. | What's in the file, and that the disk keeps it private |
-| No key on the form itself changes a worksheet figure, and `r` and `R` restore nothing until a question is answered yes. | Which keys answer yes or no, and that the question names the right entry |
-| `q` and Ctrl-C quit without asking only if the worksheet figures are as they were at her last save, or as filed if she hasn't saved. | Asking about an unsaved reason, mark or date, not asking needlessly, and that no other key quits |
+| No letter or digit on the form changes a worksheet figure by itself, and `r` and `R` restore nothing until a question is answered yes. | Which keys answer yes or no, and that the question names the right entry |
+| `q` and Ctrl-C quit without asking only if the worksheet figures are as they were at her last save, or as filed if she hasn't saved. | That the form remembers her last save, asking about an unsaved reason, mark or date, not asking needlessly, and that no other key quits |
 | A carried loss, ordinary or ring-fenced, is used only once. What's been used plus what's still carried equals the opening loss plus the losses made, and what's carried is never negative. | What a loss does to the credits |
 | A loss comes off income only once. Before rounding, taxable income is the year's income, less its allowed expenses and the losses brought in, plus the losses carried on. | The share of mortgage interest that's allowed |
 | Whenever the entries are back at what was filed, every difference is exactly zero, and so are the interest and the penalties. | |
