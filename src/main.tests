@@ -140,6 +140,22 @@ test "each statement is saved in a new file, and the case is left alone" {
   expect Fs.files["case.json"] == sample_json
 }
 
+test "each save takes the first number that's free" {
+  run_as_written()
+  io.make_folders("statements")
+  for number in [1, 3] { io.save("statements/amendment-{number}.txt", "earlier") }
+  Stdin.after(1s, "s\r")
+  Stdin.after(2s, "\r")
+  Signals.after(3s, :term)  // A key would clear the last notice.
+  _ = main()
+  expect was_on_screen("Saved as statements/amendment-2.txt")
+  expect last_screen().contains("Saved as statements/amendment-4.txt")
+  expect io.list_names("statements").size == 4
+  for number in [1, 3] {
+    expect io.read_text("statements/amendment-{number}.txt") == "earlier"
+  }
+}
+
 test "she's asked before she quits with a saved statement that's no longer true" {
   run_as_written()
   Stdin.after(1s, "+1000\rs\rq" + each("ry", "Ry", "9200\r") + each("q", "\x03"))

@@ -58,6 +58,18 @@ test "the arrows move through lines and years, and stop at the ends" {
   expect counter.press(right.repeat(9)).contains("Year to 31 March 2025")
 }
 
+test "she comes back to her line after a year that doesn't show it, and the notice has gone" {
+  var counter = Counter()
+  expect counter.press_at(2022, :rents, "18000\r14000\r")
+    .contains("\nRental expenses is now 14,000.00.\n")
+  expect counter.app.cursor() == at(2022, :rental_expenses)
+
+  screen = counter.press(right)
+  expect counter.app.notice == "" and not screen.contains("is now")
+  expect panel_title(screen) == "Net income, 2023"
+  expect panel_title(counter.press(left)) == "Rental expenses, 2022"
+}
+
 test "Tab skips the schedules that aren't needed, unless they're all shown" {
   var counter = Counter()
   _ = counter.press("\t\t")
@@ -90,6 +102,37 @@ test "a correction can add to a figure, and have a reason" {
   var counter = Counter()
   expect counter.press("+800\tSecond job\r").contains("9,200.00 10,000.00 +800.00")
   expect counter.app.amendment.note(at(2021, :salary)) == "Second job"
+}
+
+test "a minus, a dollar sign and a point each open the box" {
+  var counter = Counter()
+  for (opener, rest, salary, outcome) in [
+    ("-", "200\r", "9,000.00", "$35.00 less to pay"),
+    ("$", "10,200\r", "10,200.00", "$175.00 more to pay"),
+    (".", "5\r", "0.50", "$1,609.83 less to pay"),
+  ] {
+    expect counter.press(opener).contains("Figure {opener}")
+    screen = counter.press(rest)
+    expect screen.contains("Salary and wages 9,200.00 {salary} ")
+    expect_title(screen, outcome)
+  }
+}
+
+test "a reason survives a new figure, until she erases it" {
+  var counter = Counter()
+  expect panel_of(counter.press("")).contains("Type the right figure, or + and what was left off.")
+  var screen = counter.press("+1000\tSecond job\r")
+  expect panel_of(screen).contains("Reason Second job")
+  expect panel_of(screen).contains("r restores the filed figure.")
+
+  screen = counter.press("+1000\r")
+  expect panel_of(screen).contains("Reason Second job")
+  expect_title(screen, "$350.00 more to pay")
+
+  screen = counter.press("\r\t" + "\x7f".repeat("Second job".size) + "\r")
+  expect not panel_of(screen).contains("Reason")
+  expect_title(screen, "$350.00 more to pay")
+  expect counter.press("w").contains("Because It was corrected │")
 }
 
 test "a figure that's refused can be mended or canceled" {
@@ -145,6 +188,16 @@ test "the selected line is explained, beside the form or below it" {
   expect screen.contains("From Interest received, 2021")
 }
 
+test "an entry that the year's rules don't use feeds nothing" {
+  var years = copy sample().filed.years
+  years[0].rules.family_credit = none
+  var counter = Counter(amendment_of(Returns(0, 0, years)))
+  screen = counter.press_at(2021, :children, "1\r")
+  expect panel_of(screen).contains("Feeds Nothing, under the 2021 rules")
+  expect screen.lines()[1] == "2021* 2022 2023 2024 2025"
+  expect_title(screen, "No change to pay")
+}
+
 test "w shows a line's whole chain, and Esc goes back to that line" {
   var counter = Counter()
   expect counter.press("w").contains("Salary and wages hasn't changed.")
@@ -186,6 +239,17 @@ test "s shows the statement, and ? the keys" {
   var counter = Counter()
   expect counter.press("+1\rs").contains("[1] Salary and wages, 2021: 9,200.00 → 9,201.00")
   expect counter.press("q?").contains("Restore every entry") and not counter.session.has_quit()
+}
+
+test "Enter saves nothing on a line's chain or on the list of keys" {
+  (key, title) = each(("w", "Why it changed: Salary and wages, 2021"), ("?", "Keys"))
+  var counter = Counter()
+  page = counter.press("+1000\r" + key)
+  expect panel_title(page) == title and counter.press("\r") == page
+
+  screen = counter.press("qq")
+  expect screen.contains(quit_question)
+  expect screen.contains("These corrections aren't in a saved statement yet.")
 }
 
 test "d changes the statement's date, and no figure" {
@@ -572,6 +636,18 @@ test "r asks before it drops a correction, with its reason and its mark" {
   expect counter.app.amendment == interest_sample() and counter.press("r") == restored
 }
 
+test "R drops every correction and mark, but keeps the date" {
+  var counter = Counter(interest_sample())
+  _ = counter.enter_rent()
+  expect_title(counter.press("pd2025-02-07\r"), "$916.57 more to pay")
+  expect counter.press("R").contains("All the corrections and their reasons are dropped.")
+
+  screen = counter.press("y")
+  expect screen.contains("\nEvery entry is as it was filed.\n")
+  expect_title(screen, "No change to pay")
+  expect screen.lines()[1] == "As at 2025-02-07 Interest 0.00 Penalty 0.00"
+}
+
 test "a digit that answers a question doesn't reach the box under it" {
   var counter = Counter()
   box = counter.press_at(2023, :salary, "5000\r12")
@@ -751,6 +827,19 @@ test "a schedule that opens in many years is announced with their count" {
   (count, years) = each((5, "2021, 2022, 2023, 2024, 2025"), (6, "in 6 years from 2021"))
   var counter = Counter(amendment_of(returns_of(List.filled(count, []))))
   expect counter.press(down.repeat(5) + "1\r").contains("\nOpened: Loss schedule {years}\n")
+}
+
+test "restoring an entry can open a schedule" {
+  var counter = Counter()
+  expect not counter.press_at(2022, :other_expenses, "5000\r").contains("Opened")
+  var screen = counter.press_at(2022, :other_income, "10000\r")
+  expect_title(screen, "$875.00 more to pay")
+  expect not screen.contains("Opened")
+
+  screen = counter.press_at(2022, :other_expenses, "ry")
+  expect screen.contains("\nOpened: Earner credit schedule 2022\n")
+  expect_title(screen, "$1,605.97 more to pay")
+  expect counter.app.cursor() == at(2022, :other_expenses)
 }
 
 test "she stays where she is if she opens a schedule by typing in it" {
@@ -991,6 +1080,12 @@ test "a correction's notice is shown whole, with her line, however many years it
 // Returns the text inside the panel of reasons, whether it's beside the form or below it.
 fn panel_of(screen: Str) -> Text {
   screen.lines().filter_map(row => row.split_text("│").get(1)).join(" ")
+}
+
+// Returns the title of the panel, or of the page that she's reading.
+fn panel_title(screen: Str) -> Text {
+  (_, some(rest)) = screen.cut_text("╭ ") else panic("there's no panel")
+  rest.cut_text(" ─").0
 }
 
 test "the panel has the third reason for a line" {
