@@ -1,4 +1,4 @@
-// Rules and sheets that several modules' tests share.
+// Samples, rules and small helpers that several modules' tests share.
 import time { Date }
 import ./amendment { Amendment }
 import ./case_file
@@ -65,6 +65,9 @@ pub fn interest_sample() -> Amendment {
 
 // Names a line of the sample, or of `returns_of`, by its year's number.
 pub fn at(number: Int, line: Line) -> Place { Place { year: number - 2021, line } }
+
+// Makes each run of spaces or line ends one space, and drops those at the ends.
+pub fn squeeze(text: Str) -> Text { text.words().list().join(" ") }
 
 // A correction to the sample, for tests to generate.
 pub data Slip { number: SampleYear, line: Line, cents: Cents }

@@ -5,7 +5,10 @@ import sockets { FakeSignals }
 import system { FakeDisk, FakeEnv, FakeLog, FakeStdin, FakeStdout }
 import unix { FakeTerminal }
 import extra/tui
-import ./fixtures { at, interest_sample_json, sample, sample_json }
+import ./fixtures { at, interest_sample_json, sample, sample_json, squeeze }
+import ./keyboard {
+  back, ctrl_c, down, left, no, quit, restore, restore_all, right, save_and_go_back, yes,
+}
 import ./statement
 
 fn disk_with_case() -> FakeDisk {
@@ -33,36 +36,38 @@ fn was_on_screen(text: Str) -> Bool {
   false
 }
 
+const leave_full_screen = "\x1b[?1049l"
+
 // Returns what was on the screen when she quit, with each run of spaces as one.
 fn last_screen() -> Text {
-  (drawn, _) = Stdout.out.cut_bytes("\x1b[?1049l")
+  (drawn, _) = Stdout.out.cut_bytes(leave_full_screen)
   var terminal_screen = tui.Pane.new(80, 24, 0)
   _ = terminal_screen.push(drawn)
-  terminal_screen.frame(0).text().words().list().join(" ")
+  squeeze(terminal_screen.frame(0).text())
 }
 
 test "q quits, and the terminal is put back" {
   // If the q were lost, the program would rightly keep running.
   run_as_written()
-  Stdin.after(2s, "q")
+  Stdin.after(2s, quit)
   expect main() == 0 and Terminal.mode is :normal
   expect Stdout.out.contains("Salary")
 }
 
 test "Ctrl-C isn't a success" {
   run_as_written()
-  Stdin.after(1s, "\x03")
+  Stdin.after(1s, ctrl_c)
   expect main() == 130
 }
 
-const set_2023_salary = "\x1b[C\x1b[C1000\r"
+const set_2023_salary = right + right + "1000\r"
 
 test "Ctrl-C asks before it loses her work, and n lets her go on typing" {
   run_as_written()
-  Stdin.after(1s, set_2023_salary + "\x1b[B25\x03")
-  Stdin.after(2s, "n\r")
-  Stdin.after(3s, "s\x03")
-  Stdin.after(4s, each("y", "\x03"))
+  Stdin.after(1s, set_2023_salary + down + "25" + ctrl_c)
+  Stdin.after(2s, no + "\r")
+  Stdin.after(3s, "s" + ctrl_c)
+  Stdin.after(4s, each(yes, ctrl_c))
   start = Clock.monotonic()
   expect main() == 130 and Clock.monotonic() - start >= 4s and Terminal.mode is :normal
   expect was_on_screen("Quit without saving?") and was_on_screen("Interest received is now 25.00.")
@@ -71,22 +76,22 @@ test "Ctrl-C asks before it loses her work, and n lets her go on typing" {
 
 test "Ctrl-C quits at once if the statement is saved" {
   run_as_written()
-  Stdin.after(1s, set_2023_salary + "s\r\x03")
+  Stdin.after(1s, set_2023_salary + "s\r" + ctrl_c)
   expect main() == 130 and io.exists("statements/amendment-1.txt")
 }
 
 test "the exit code is 130 if Ctrl-C opened the question or answered it" {
   run_as_written()
   (keys, code) = each(
-    ("qy", 0),
-    ("q\x03", 130),
-    ("\x03y", 130),
-    ("\x03\x03", 130),
-    ("\x03\ry", 130),
-    ("\x03qyqy", 0),
-    ("\x03nqy", 0),
-    ("qn\x03y", 130),
-    ("\x03ns\rqq", 0),
+    (quit + yes, 0),
+    (quit + ctrl_c, 130),
+    (ctrl_c + yes, 130),
+    (ctrl_c + ctrl_c, 130),
+    (ctrl_c + "\r" + yes, 130),
+    (ctrl_c + "qy" + quit + yes, 0),  // The first q answers no, so its y is too late.
+    (ctrl_c + no + quit + yes, 0),
+    (quit + no + ctrl_c + yes, 130),
+    (ctrl_c + no + save_and_go_back + quit, 0),
   )
   Stdin.after(1s, set_2023_salary + keys)
   expect main() == code
@@ -94,7 +99,7 @@ test "the exit code is 130 if Ctrl-C opened the question or answered it" {
 
 test "a signal doesn't wait for an answer" {
   run_as_written()
-  Stdin.after(1s, set_2023_salary + each("", "q", "\x03"))
+  Stdin.after(1s, set_2023_salary + each("", quit, ctrl_c))
   Signals.after(2s, :int)
   _ = main()
   expect Terminal.mode is :normal and Signals.exit_signal == :int
@@ -132,8 +137,8 @@ test "it says why a case can't be loaded" {
 
 test "each statement is saved in a new file, and the case is left alone" {
   run_as_written()
-  Stdin.after(1s, "+1000\rs\rq+1000\rs\r")
-  Stdin.after(2s, "qq")
+  Stdin.after(1s, "+1000\r" + save_and_go_back + "+1000\rs\r")
+  Stdin.after(2s, back + quit)
   expect main() == 0 and was_on_screen("Saved as statements/amendment-2.txt")
   expect io.read_text("statements/amendment-1.txt").contains("$175.00 more to pay")
   expect io.read_text("statements/amendment-2.txt").contains("$350.00 more to pay")
@@ -158,8 +163,11 @@ test "each save takes the first number that's free" {
 
 test "she's asked before she quits with a saved statement that's no longer true" {
   run_as_written()
-  Stdin.after(1s, "+1000\rs\rq" + each("ry", "Ry", "9200\r") + each("q", "\x03"))
-  Stdin.after(2s, "ns\rqq")
+  Stdin.after(
+    1s,
+    "+1000\r" + save_and_go_back + each(restore, restore_all, "9200\r") + each(quit, ctrl_c),
+  )
+  Stdin.after(2s, no + save_and_go_back + quit)
   code = main()
   expect was_on_screen("Quit without saving?")
   expect was_on_screen("The last saved statement is out of date.") and code == 0
@@ -172,7 +180,7 @@ test "a case survives even if it has a statement's name, in the statements' fold
   io.make_folders("work")
   io.save("work/amendment-1.txt", sample_json)
   Env.arguments = ["work/amendment-1.txt", "--out", "work"]
-  Stdin.after(1s, "s\rqq")
+  Stdin.after(1s, save_and_go_back + quit)
   expect main() == 0 and io.exists("work/amendment-2.txt")
   expect Fs.files["work/amendment-1.txt"] == sample_json
 }
@@ -188,7 +196,7 @@ test "a statement in a shared folder is private, and the folder and earlier ones
   file_details.chmod("shared", 0o775)
   io.save("shared/amendment-1.txt", "earlier")
   Env.arguments = ["case.json", "--out", "shared"]
-  Stdin.after(1s, "s\rqq")
+  Stdin.after(1s, save_and_go_back + quit)
   expect main() == 0 and mode_of("shared") == 0o775
   expect mode_of("shared/amendment-1.txt") == 0o644
   expect io.read_text("shared/amendment-1.txt") == "earlier"
@@ -199,8 +207,8 @@ test "a save that fails is reported, and the corrections still count as unsaved"
   run_as_written()
   Fs.free_bytes = 0
   Stdin.after(1s, "1\rs\r")
-  Stdin.after(2s, "qq")
-  Stdin.after(3s, "y")
+  Stdin.after(2s, back + quit)
+  Stdin.after(3s, yes)
   expect main() == 0 and not io.exists("statements/amendment-1.txt")
   expect was_on_screen("Not saved") and was_on_screen("Quit without saving?")
 }
@@ -213,14 +221,14 @@ test "with a long folder, she's still told the statement's name, or why it wasn'
   has_room = each(true, false)
   if not has_room { Fs.free_bytes = 0 }
   Stdin.after(1s, "s\r")
-  Stdin.after(2s, "qq")
+  Stdin.after(2s, back + quit)
   expect main() == 0 and was_on_screen(if has_room { "amendment-1.txt" } else { "is full" })
 }
 
 test "the README's example saves the whole statement for what she typed" {
   run_as_written()
   Env.arguments = ["case.json", "--date", "2026-06-30"]
-  Stdin.after(1s, "\x1b[C" + "\x1b[B".repeat(3) + "18000\r14000\rs\rqq")
+  Stdin.after(1s, right + down.repeat(3) + "18000\r14000\r" + save_and_go_back + quit)
   expect main() == 0
 
   var amended = sample()
@@ -235,7 +243,7 @@ test "with rates, the saved statement has the interest and the penalty as at --d
   run_as_written()
   Fs.files["case.json"] = copy interest_sample_json
   Env.arguments = ["case.json", "--date", "2026-06-30"]
-  Stdin.after(1s, "\x1b[C" + "\x1b[B".repeat(3) + "18000\r14000\r\x1b[Dnps\rqq")
+  Stdin.after(1s, right + down.repeat(3) + "18000\r14000\r" + left + "np" + save_and_go_back + quit)
   expect main() == 0
   saved = io.read_text("statements/amendment-1.txt")
   expect saved.contains("as at 2026-06-30") and saved.contains("$1,014.67 more to pay")
@@ -247,7 +255,7 @@ test "an unlikely --date has a warning from the start, but only in a case with r
   has_rates = each(true, false)
   if has_rates { Fs.files["case.json"] = copy interest_sample_json }
   Env.arguments = ["case.json", "--date", "2062-06-30"]
-  Stdin.after(1s, "q")
+  Stdin.after(1s, quit)
   expect main() == 0 and was_on_screen("(check this date)") == has_rates
 }
 
@@ -259,12 +267,23 @@ test "a case whose rates are wrong exits with 1" {
 
 test "after a save or any other action, r still brings back the figure that was filed" {
   run_as_written()
-  action =
-    each("s\rq", "sq", "wq", "a", "d2027-01-01\r", "?q", "rn", "Rn", "qn", "\x03n", "\r\tLate\r")
-  Stdin.after(1s, set_2023_salary + action + "ry")
+  action = each(
+    save_and_go_back,
+    "s" + back,
+    "w" + back,
+    "a",
+    "d2027-01-01\r",
+    "?" + back,
+    "r" + no,
+    "R" + no,
+    quit + no,
+    ctrl_c + no,
+    "\r\tLate\r",
+  )
+  Stdin.after(1s, set_2023_salary + action + restore)
 
   // A statement that she saved is now out of date, so q asks.
-  Stdin.after(2s, if action == "s\rq" { "qy" } else { "q" })
+  Stdin.after(2s, if action == save_and_go_back { quit + yes } else { quit })
   expect main() == 0
   expect last_screen().contains("No change to pay")
   expect last_screen().contains("Salary and wages 0.00 0.00")
@@ -288,7 +307,7 @@ test "without --date, the statement is as at today's local date" with Clock = Fa
   run_as_written()
   (time_zone, date) = each(("UTC", "2027-03-01"), ("HST10", "2027-02-28"))
   Env.vars["TZ"] = time_zone
-  Stdin.after(1s, "s\rqq")
+  Stdin.after(1s, save_and_go_back + quit)
   expect main() == 0
   expect io.read_text("statements/amendment-1.txt").contains("(made up)\nas at {date}\n\n")
 }
@@ -298,6 +317,6 @@ test "an unknown time zone is refused, unless the date is given" {
   Env.vars["TZ"] = "Pacific/Atlantis"
   expect main() == 1 and Log.lines.any(line => line.contains("give --date"))
   Env.arguments = ["case.json", "--date", "2026-06-30"]
-  Stdin.after(1s, "q")
+  Stdin.after(1s, quit)
   expect main() == 0
 }

@@ -1,5 +1,6 @@
 import ./fixtures {
-  Slip, amendment_of, at, day, interest_sample, sample, sample_after, sheet_of, usual_rules,
+  Slip, amendment_of, at, day, interest_sample, sample, sample_after, sheet_of, squeeze,
+  usual_rules,
 }
 import ./model {
   DrawnAmendment, DrawnCase, DrawnCorrection, drawn_date, model_daily_rates, model_needs,
@@ -276,7 +277,7 @@ test "the top of a statement has every balance, the total and the losses left" (
   }
 
   rows.push("All years {expected_balances(all_filed, all_revised)}")
-  expect paragraphs[1].lines().map(row => row.words().list().join(" ")) == rows
+  expect paragraphs[1].lines().map(row => squeeze(row)) == rows
 
   var below: List<Text> = [expected_outcome(all_revised - all_filed)]
   last = 2020 + drawn.years.size
@@ -311,7 +312,7 @@ test "with rates, a table of each year's charges comes before the one total" (
 
   rows.push("All {expected_charges(change, interest, penalty)}")
   paragraphs = page.split_text("\n\n").list()
-  expect paragraphs[2].lines().map(row => row.words().list().join(" ")) == rows
+  expect paragraphs[2].lines().map(row => squeeze(row)) == rows
   expect paragraphs[3].lines()[0] == expected_outcome(change + interest + penalty)
   expect page.count(" to pay.") == 1
 }
@@ -352,7 +353,7 @@ test "each changed year's interest can be redone from its working" (drawn: Drawn
 
 test "each shortfall's penalty can be redone from its working" (drawn: DrawnAmendment) {
   amended = drawn.amended()
-  page = write("Mere", amended).words().list().join(" ")
+  page = squeeze(write("Mere", amended))
   for index, year in drawn.model_charges(amended) {
     title = "{2021 + index}: a shortfall of"
     if year.shortfall == 0 {

@@ -2,10 +2,15 @@
 import time { Date }
 import ./fixtures {
   Cents, amendment_of, at, day, interest_sample, returns_of, sample, sample_json, sample_rates,
+  squeeze,
 }
 import ./amendment { Amendment }
 import ./case_file
 import ./charges
+import ./keyboard {
+  back, backspace, ctrl_c, ctrl_y, down, end, escape, left, no, page_down, pasted_y, quit, restore,
+  restore_all, right, save_and_go_back, yes,
+}
 import ./lines { Line }
 import ./model { DrawnAmendment, DrawnCase, DrawnCorrection, model_needs, model_text }
 import ./money { Money }
@@ -14,16 +19,6 @@ import ./returns { Place, Returns, Year, YearNumber }
 import ./rules { Rules }
 import ./statement
 import ./wording
-
-const down = "\x1b[B"
-const right = "\x1b[C"
-const left = "\x1b[D"
-const end = "\x1b[F"
-const page_down = "\x1b[6~"
-const escape = "\x1b"
-const ctrl_c = "\x03"
-const ctrl_y = "\x19"
-const pasted_y = "\x1b[200~y\x1b[201~"
 
 // On a screen this tall, a schedule that isn't drawn isn't on the form.
 const whole_form = (80, 66)
@@ -41,7 +36,7 @@ fn Counter.press(edit self, keys: Str) -> Text {
     show(edit @app, (edit current) => current.mark_saved("a file"))
   })
 
-  frame.text().lines().map(line => line.words().list().join(" ")).join("\n")
+  frame.text().lines().map(line => squeeze(line)).join("\n")
 }
 
 test "the form opens on the first year's filed figures" {
@@ -129,7 +124,7 @@ test "a reason survives a new figure, until she erases it" {
   expect panel_of(screen).contains("Reason Second job")
   expect_title(screen, "$350.00 more to pay")
 
-  screen = counter.press("\r\t" + "\x7f".repeat("Second job".size) + "\r")
+  screen = counter.press("\r\t" + backspace.repeat("Second job".size) + "\r")
   expect not panel_of(screen).contains("Reason")
   expect_title(screen, "$350.00 more to pay")
   expect counter.press("w").contains("Because It was corrected │")
@@ -138,7 +133,7 @@ test "a reason survives a new figure, until she erases it" {
 test "a figure that's refused can be mended or canceled" {
   var counter = Counter()
   expect counter.press("12q\r").contains("Type an amount") and not counter.session.has_quit()
-  expect counter.press("\x7f\r").contains("Salary and wages is now 12.00.")
+  expect counter.press(backspace + "\r").contains("Salary and wages is now 12.00.")
   _ = counter.press("5" + escape)
   expect counter.app.mode is :browsing
     and counter.app.amendment.revised.get(at(2021, :salary)) == 12
@@ -173,10 +168,11 @@ test "n visits every change in turn" {
 
 test "r restores one entry and R restores them all, if she says yes" {
   var counter = Counter()
-  expect counter.press("1\rry").contains("No change to pay") and counter.app.amendment == sample()
-  _ = counter.press("1\r" + right + "2\rRn")
+  expect counter.press("1\r" + restore).contains("No change to pay")
+    and counter.app.amendment == sample()
+  _ = counter.press("1\r" + right + "2\rR" + no)
   expect counter.app.amendment != sample()
-  _ = counter.press("Ry")
+  _ = counter.press(restore_all)
   expect counter.app.amendment == sample()
 }
 
@@ -238,7 +234,8 @@ test "a loss that's used up is explained by what was brought in, and not by the 
 test "s shows the statement, and ? the keys" {
   var counter = Counter()
   expect counter.press("+1\rs").contains("[1] Salary and wages, 2021: 9,200.00 → 9,201.00")
-  expect counter.press("q?").contains("Restore every entry") and not counter.session.has_quit()
+  expect counter.press(back + "?").contains("Restore every entry")
+    and not counter.session.has_quit()
 }
 
 test "Enter saves nothing on a line's chain or on the list of keys" {
@@ -247,7 +244,7 @@ test "Enter saves nothing on a line's chain or on the list of keys" {
   page = counter.press("+1000\r" + key)
   expect panel_title(page) == title and counter.press("\r") == page
 
-  screen = counter.press("qq")
+  screen = counter.press(back + quit)
   expect screen.contains(quit_question)
   expect screen.contains("These corrections aren't in a saved statement yet.")
 }
@@ -266,7 +263,7 @@ test "a bad date stays in its box, to be mended" {
   typed = each("2025-02-29", "30/06/2026", "2026-6-30", "2026-06-301", "q")
   screen = counter.press("d{typed}\r")
   expect screen.contains("Date {typed}") and screen.contains("Type a real date, as YYYY-MM-DD.")
-  _ = counter.press("\x7f".repeat(typed.size) + "2025-02-28\r")
+  _ = counter.press(backspace.repeat(typed.size) + "2025-02-28\r")
   expect counter.app.mode is :browsing and counter.app.amendment.date == day("2025-02-28")
 }
 
@@ -312,8 +309,8 @@ test "the rent costs interest, and a penalty while it's marked" {
   expect_title(screen, "$1,014.67 more to pay")
   expect screen.lines()[1] == "As at 2026-06-30 Interest 174.67 Penalty 140.00 1 careless (!)"
 
-  _ = counter.press("ry")
-  screen = counter.press_at(2022, :rental_expenses, "ry")
+  _ = counter.press(restore)
+  screen = counter.press_at(2022, :rental_expenses, restore)
   expect_title(screen, "No change to pay")
   expect screen.lines()[1] == "As at 2026-06-30 Interest 0.00 Penalty 0.00"
   screen = counter.enter_rent()
@@ -409,7 +406,7 @@ test "other corrections change what a careless one costs" {
     counter.press_at(2023, :salary, "5000\rp" + down + "1000\r"),
     "$1,904.56 more to pay",
   )
-  _ = counter.press("ry")
+  _ = counter.press(restore)
   expect_title(counter.press_at(2023, :other_expenses, "4000\r"), "$442.10 more to pay")
   expect_title(counter.press("6000\r"), "$334.20 less to pay")
 }
@@ -494,16 +491,16 @@ test "p on a line that's as filed or calculated, or without rates, only says why
 test "a mark or a date is unsaved until it's back as it was in the last statement" {
   var counter = Counter(interest_sample())
   _ = counter.enter_rent()
-  expect counter.press("s\rqpq").contains("Quit without saving?")
-  expect counter.press("npd2026-07-01\r" + ctrl_c).contains("Quit without saving?")
-  _ = counter.press("nd2026-06-30\rq")
+  expect counter.press(save_and_go_back + "p" + quit).contains("Quit without saving?")
+  expect counter.press(no + "pd2026-07-01\r" + ctrl_c).contains("Quit without saving?")
+  _ = counter.press(no + "d2026-06-30\r" + quit)
   expect counter.session.has_quit()
 }
 
 test "the order in which entries were marked doesn't make them unsaved" {
   var counter = Counter(interest_sample())
-  _ = counter.press("1\rp" + down + "2\rps\rq")
-  _ = counter.press_at(2021, :salary, "ppq")
+  _ = counter.press("1\rp" + down + "2\rp" + save_and_go_back)
+  _ = counter.press_at(2021, :salary, "pp" + quit)
   expect counter.session.has_quit()
 }
 
@@ -511,20 +508,20 @@ test "q and Ctrl-C ask first, but only if the corrections aren't those that she 
   (keys, asks) = each(
     ("", false),
     ("1\r", true),
-    ("1\rry", false),
-    ("1\rs\rq", false),
-    ("1\rs\rq2\r", true),
-    ("1\rs\rq\r\tA reason\r", true),
+    ("1\r" + restore, false),
+    ("1\r" + save_and_go_back, false),
+    ("1\r" + save_and_go_back + "2\r", true),
+    ("1\r" + save_and_go_back + "\r\tA reason\r", true),
     ("d2026-07-01\r", false),
-    ("s\rqd2026-07-01\r", false),
-    ("1\rs\rqry", true),
-    ("1\rs\rqryqn", true),
-    ("1\rs\rqrys\rq", false),
-    ("1\rs\rqd2026-07-01\r", true),
-    ("1\rs\rqd2026-07-01\rd2026-06-30\r", false),
+    (save_and_go_back + "d2026-07-01\r", false),
+    ("1\r" + save_and_go_back + restore, true),
+    ("1\r" + save_and_go_back + restore + quit + no, true),
+    ("1\r" + save_and_go_back + restore + save_and_go_back, false),
+    ("1\r" + save_and_go_back + "d2026-07-01\r", true),
+    ("1\r" + save_and_go_back + "d2026-07-01\rd2026-06-30\r", false),
   )
   var counter = Counter()
-  expect counter.press(keys + each("q", ctrl_c)).contains("Quit without saving?") == asks
+  expect counter.press(keys + each(quit, ctrl_c)).contains("Quit without saving?") == asks
   expect counter.session.has_quit() == not asks
 }
 
@@ -536,8 +533,8 @@ const actions: List<Text> = [
   "9200\r",
   "\r\tLate\r",
   "p",
-  "ry",
-  "Ry",
+  restore,
+  restore_all,
   "d2026-07-01\r",
   right + "1\r",
 ]
@@ -550,7 +547,7 @@ test "one key quits just when the last statement is still true" {
   var on_record = counter.app.statement_text()
   _ = counter.press("1\r" + each(actions))
   if each(true, false) {
-    _ = counter.press("s\rq")
+    _ = counter.press(save_and_go_back)
     on_record = counter.app.statement_text()
   }
 
@@ -558,7 +555,7 @@ test "one key quits just when the last statement is still true" {
   current = counter.app.statement_text()
   no_corrections = "Every line is as it was filed."
   is_true = current == on_record or [current, on_record].all(page => page.contains(no_corrections))
-  screen = counter.press(each("q", ctrl_c))
+  screen = counter.press(each(quit, ctrl_c))
   expect counter.session.has_quit() == is_true and screen.contains(quit_question) == not is_true
   expect screen.contains("out of date") == (current.contains(no_corrections) and not is_true)
 }
@@ -575,21 +572,21 @@ test "Ctrl-C asks from anywhere, and after a no she goes on as if it hadn't" {
     (down + "25", "\r"),
     (down + "25" + left, "0\r"),
     (down + "25\tLate" + left, "t\r"),
-    (down + "2x\r", "\x7f\r"),
+    (down + "2x\r", backspace + "\r"),
     ("d2026-07-1" + left, "0\r"),
-    ("r", "y"),
-    ("R", "y"),
+    ("r", yes),
+    ("R", yes),
     (right + right + end + "w" + page_down, down),
     ("s" + page_down, "\r"),
-    ("?", "q"),
+    ("?", back),
   )
   var asked = Counter(), undisturbed = Counter()
   screen = undisturbed.press("+1000\r" + before)
   _ = asked.press("+1000\r" + before)
 
-  // Nothing under the question gets a key.
+  // Nothing under the question gets a key, so even a digit or a q only answers no.
   expect asked.press(ctrl_c + each("", "\t\r" + down + page_down)).contains("Quit without saving?")
-  expect asked.press(each("n", "7", "q", escape)) == screen
+  expect asked.press(each(no, "7", "q", escape)) == screen
   expect asked.press(after) == undisturbed.press(after)
   expect asked.app == undisturbed.app and not asked.session.has_quit()
 }
@@ -627,10 +624,10 @@ test "r asks before it drops a correction, with its reason and its mark" {
     and below.lines()[1].contains("Salary and wages, 2023")
   expect_title(asking, "$1,711.89 more to pay")
   expect counter.press("\r" + down) == asking
-  expect counter.press(ctrl_c).contains(quit_question) and counter.press("n") == asking
+  expect counter.press(ctrl_c).contains(quit_question) and counter.press(no) == asking
   expect not has_question(counter.press("p")) and counter.app.amendment == corrected
 
-  restored = counter.press("ry")
+  restored = counter.press(restore)
   expect restored.contains("Salary and wages is as it was filed.") and not has_question(restored)
   expect_title(restored, "No change to pay")
   expect counter.app.amendment == interest_sample() and counter.press("r") == restored
@@ -642,7 +639,7 @@ test "R drops every correction and mark, but keeps the date" {
   expect_title(counter.press("pd2025-02-07\r"), "$916.57 more to pay")
   expect counter.press("R").contains("All the corrections and their reasons are dropped.")
 
-  screen = counter.press("y")
+  screen = counter.press(yes)
   expect screen.contains("\nEvery entry is as it was filed.\n")
   expect_title(screen, "No change to pay")
   expect screen.lines()[1] == "As at 2025-02-07 Interest 0.00 Penalty 0.00"
@@ -660,7 +657,7 @@ test "at every question, any character but y only closes it, and a y after that 
   _ = counter.press("5000\tSecond job\rp")
   counter.app.clear_notice()
   before = counter.app
-  opener = each("r", "R", "q", ctrl_c)
+  opener = each("r", "R", quit, ctrl_c)
 
   // A terminal sends the same for Esc and a quick letter as for Alt and that letter.
   var answers: List<Text> = [escape, escape + "x", escape + "y", "ā", "ý", "円", "🙂"]
@@ -668,16 +665,16 @@ test "at every question, any character but y only closes it, and a y after that 
   for answer in answers.filter(answer => answer != "y") {
     expect has_question(counter.press(opener))
     expect not has_question(counter.press(answer)) and counter.app == before
-    _ = counter.press("y")
+    _ = counter.press(yes)
     expect counter.app == before and not counter.session.has_quit()
   }
 }
 
 test "at every question, a key that isn't a character leaves it open" {
   var counter = Counter()
-  asking = counter.press("5000\r" + each("r", "R", "q", ctrl_c))
+  asking = counter.press("5000\r" + each("r", "R", quit, ctrl_c))
   expect has_question(asking)
-  for key in ["\r", "\t", "\x7f", ctrl_y, down, left, right, end, page_down, pasted_y] {
+  for key in ["\r", "\t", backspace, ctrl_y, down, left, right, end, page_down, pasted_y] {
     expect counter.press(key) == asking
   }
 }
@@ -836,7 +833,7 @@ test "restoring an entry can open a schedule" {
   expect_title(screen, "$875.00 more to pay")
   expect not screen.contains("Opened")
 
-  screen = counter.press_at(2022, :other_expenses, "ry")
+  screen = counter.press_at(2022, :other_expenses, restore)
   expect screen.contains("\nOpened: Earner credit schedule 2022\n")
   expect_title(screen, "$1,605.97 more to pay")
   expect counter.app.cursor() == at(2022, :other_expenses)
@@ -961,7 +958,7 @@ test "a credit's schedule is new even if the filed return had workings there" {
   expect screen.contains("\nEarner credit 0.00 306.00")
   expect counter.app.statement_text().contains("Newly needed: Earner credit schedule")
 
-  screen = counter.press("ry")
+  screen = counter.press(restore)
   expect_title(screen, "No change to pay")
   expect not screen.contains("Earner credit schedule")
 }
@@ -991,7 +988,7 @@ test "entering family credit received opens its schedule, though none is due" {
   expect counter.app.notice == "Opened: Family credit schedule 2022"
   expect counter.press("a")
     .contains("Family credit schedule NEW\n▸ Family credit received 0.00 500.00")
-  expect not counter.press("ry").contains("Family credit schedule")
+  expect not counter.press(restore).contains("Family credit schedule")
 }
 
 fn has_family_hint(screen: Str) -> Bool {
@@ -1050,7 +1047,7 @@ test "the correction box has the filed figure and the current one" {
 
 // A text may be wrapped anywhere, so spaces and line ends are ignored.
 fn has_all_of(screen: Str, text: Str) -> Bool {
-  screen.words().list().join("").contains(text.words().list().join(""))
+  squeeze(screen).replace(" ", "").contains(squeeze(text).replace(" ", ""))
 }
 
 test "a save's notice is shown whole, however deep the folder" (depth: u8, is_saved: Bool) {
@@ -1199,6 +1196,6 @@ fn expect_whole_statement(amended: Amendment) {
   rows = rows_drawn(amended)
   for row in statement.write("Mere", amended).lines() {
     indent = if row.starts_with(" ") { " " } else { "" }
-    expect rows.has(indent + row.words().list().join(" "))
+    expect rows.has(indent + squeeze(row))
   }
 }
