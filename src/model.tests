@@ -160,6 +160,11 @@ pub fn model_needs(year: Year, schedule: Schedule) -> Bool {
   deciding.any(line => year.sheet.get(line) != 0)
 }
 
+pub fn model_shows(amended: Amendment, place: Place) -> Bool {
+  model_needs(amended.filed.years[place.year], place.line.schedule)
+    or model_needs(amended.revised.years[place.year], place.line.schedule)
+}
+
 // Days are counted from the first rate's date.
 pub type DrawnDay = Int where 0 <= it <= 800
 

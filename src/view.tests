@@ -1,4 +1,3 @@
-// A Session runs the view with no terminal.
 import time { Date }
 import ./fixtures {
   Cents, amendment_of, at, day, interest_sample, returns_of, sample, sample_json, sample_rates,
@@ -12,32 +11,17 @@ import ./keyboard {
   restore_all, right, save_and_go_back, yes,
 }
 import ./lines { Line }
-import ./model { DrawnAmendment, DrawnCase, DrawnCorrection, model_needs, model_text }
+import ./model { DrawnAmendment, DrawnCase, DrawnCorrection, model_shows, model_text }
 import ./money { Money }
 import ./reasons
 import ./returns { Place, Returns, Year, YearNumber }
 import ./rules { Rules }
+import ./screen_tests/counter {
+  Counter, expect_title, has_all_of, has_question, panel_of, panel_title, quit_question,
+  restore_question, whole_form,
+}
 import ./statement
 import ./wording
-
-// On a screen this tall, a schedule that isn't drawn isn't on the form.
-const whole_form = (80, 66)
-
-type Counter { app: App, session: ui.Session }
-
-fn Counter.new(take amendment: Amendment = sample(), size: (Int, Int) = (80, 24)) -> Counter {
-  Counter { app: App("Mere", amendment), session: ui.Session.new(size, theme) }
-}
-
-// Returns the text on the screen after these keys, with each run of spaces as one.
-fn Counter.press(edit self, keys: Str) -> Text {
-  @session.send_keys(keys)
-  frame = @session.render((edit provider) => with ui.View = edit provider {
-    show(edit @app, (edit current) => current.mark_saved("a file"))
-  })
-
-  frame.text().lines().map(line => squeeze(line)).join("\n")
-}
 
 test "the form opens on the first year's filed figures" {
   var counter = Counter()
@@ -273,19 +257,6 @@ test "Esc or an empty box leaves the date as it was" {
   expect counter.app.mode is :browsing and counter.app.amendment == sample()
 }
 
-// Goes to this line of a sample, and presses the keys there.
-fn Counter.press_at(edit self, number: Int, line: Line, keys: Str) -> Text {
-  @app.year = at(number, line).year
-  @app.line = line
-  @press(keys)
-}
-
-// Leaves her on the rents.
-fn Counter.enter_rent(edit self) -> Text {
-  _ = @press_at(2022, :rents, "18000\r14000\r")
-  @press_at(2022, :rents, "")
-}
-
 test "p marks a corrected entry and its year, or unmarks them" {
   var counter = Counter(interest_sample())
   expect counter.enter_rent().contains("p marks it careless")
@@ -294,10 +265,6 @@ test "p marks a corrected entry and its year, or unmarks them" {
   expect screen.contains("2021 !2022* 2023 +700.00") and screen.contains("now marked careless")
   screen = counter.press("p")
   expect not screen.has('!') and screen.contains("Rents received is no longer marked careless.")
-}
-
-fn expect_title(screen: Str, outcome: Str) {
-  expect screen.lines()[0] == "Amendment for Mere {outcome}"
 }
 
 test "the rent costs interest, and a penalty while it's marked" {
@@ -491,8 +458,8 @@ test "p on a line that's as filed or calculated, or without rates, only says why
 test "a mark or a date is unsaved until it's back as it was in the last statement" {
   var counter = Counter(interest_sample())
   _ = counter.enter_rent()
-  expect counter.press(save_and_go_back + "p" + quit).contains("Quit without saving?")
-  expect counter.press(no + "pd2026-07-01\r" + ctrl_c).contains("Quit without saving?")
+  expect counter.press(save_and_go_back + "p" + quit).contains(quit_question)
+  expect counter.press(no + "pd2026-07-01\r" + ctrl_c).contains(quit_question)
   _ = counter.press(no + "d2026-06-30\r" + quit)
   expect counter.session.has_quit()
 }
@@ -521,7 +488,7 @@ test "q and Ctrl-C ask first, but only if the corrections aren't those that she 
     ("1\r" + save_and_go_back + "d2026-07-01\rd2026-06-30\r", false),
   )
   var counter = Counter()
-  expect counter.press(keys + each(quit, ctrl_c)).contains("Quit without saving?") == asks
+  expect counter.press(keys + each(quit, ctrl_c)).contains(quit_question) == asks
   expect counter.session.has_quit() == not asks
 }
 
@@ -585,18 +552,10 @@ test "Ctrl-C asks from anywhere, and after a no she goes on as if it hadn't" {
   _ = asked.press("+1000\r" + before)
 
   // Nothing under the question gets a key, so even a digit or a q only answers no.
-  expect asked.press(ctrl_c + each("", "\t\r" + down + page_down)).contains("Quit without saving?")
+  expect asked.press(ctrl_c + each("", "\t\r" + down + page_down)).contains(quit_question)
   expect asked.press(each(no, "7", "q", escape)) == screen
   expect asked.press(after) == undisturbed.press(after)
   expect asked.app == undisturbed.app and not asked.session.has_quit()
-}
-
-const restore_question = "Restore this entry?"
-const restore_all_question = "Restore every entry?"
-const quit_question = "Quit without saving?"
-
-fn has_question(screen: Str) -> Bool {
-  [restore_question, restore_all_question, quit_question].any(question => screen.contains(question))
 }
 
 test "a reason that's typed after its box has closed loses no correction" {
@@ -720,11 +679,6 @@ test "no keys, on any screen, crash the form or change what was filed" (
   }
 
   expect counter.app.amendment.filed == start.filed
-}
-
-fn model_shows(amended: Amendment, place: Place) -> Bool {
-  model_needs(amended.filed.years[place.year], place.line.schedule)
-    or model_needs(amended.revised.years[place.year], place.line.schedule)
 }
 
 test "every figure that counts is drawn on its own row, and the others only after a" (
@@ -1045,11 +999,6 @@ test "the correction box has the filed figure and the current one" {
 
 // The rest of this file checks that nothing is lost on a standard terminal, of 80 by 24.
 
-// A text may be wrapped anywhere, so spaces and line ends are ignored.
-fn has_all_of(screen: Str, text: Str) -> Bool {
-  squeeze(screen).replace(" ", "").contains(squeeze(text).replace(" ", ""))
-}
-
 test "a save's notice is shown whole, however deep the folder" (depth: u8, is_saved: Bool) {
   var counter = Counter()
   _ = counter.press("s")
@@ -1072,17 +1021,6 @@ test "a correction's notice is shown whole, with her line, however many years it
     expect has_all_of(screen, counter.app.notice)
     expect screen.contains("▸ {counter.app.cursor().line.title}")
   }
-}
-
-// Returns the text inside the panel of reasons, whether it's beside the form or below it.
-fn panel_of(screen: Str) -> Text {
-  screen.lines().filter_map(row => row.split_text("│").get(1)).join(" ")
-}
-
-// Returns the title of the panel, or of the page that she's reading.
-fn panel_title(screen: Str) -> Text {
-  (_, some(rest)) = screen.cut_text("╭ ") else panic("there's no panel")
-  rest.cut_text(" ─").0
 }
 
 test "the panel has the third reason for a line" {
