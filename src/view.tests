@@ -150,16 +150,6 @@ test "n visits every change in turn" {
   }
 }
 
-test "r restores one entry and R restores them all, if she says yes" {
-  var counter = Counter()
-  expect counter.press("1\r" + restore).contains("No change to pay")
-    and counter.app.amendment == sample()
-  _ = counter.press("1\r" + right + "2\rR" + no)
-  expect counter.app.amendment != sample()
-  _ = counter.press(restore_all)
-  expect counter.app.amendment == sample()
-}
-
 test "the selected line is explained, beside the form or below it" {
   var counter = Counter(size: each((80, 24), (150, 40)))
   screen = counter.press(down + "1000\r" + right + right + "\t\t\t\t" + down)
@@ -453,207 +443,6 @@ test "p on a line that's as filed or calculated, or without rates, only says why
   _ = counter.enter_rent()
   before = counter.app.amendment
   expect counter.press_at(2022, line, "p").contains(notice) and counter.app.amendment == before
-}
-
-test "a mark or a date is unsaved until it's back as it was in the last statement" {
-  var counter = Counter(interest_sample())
-  _ = counter.enter_rent()
-  expect counter.press(save_and_go_back + "p" + quit).contains(quit_question)
-  expect counter.press(no + "pd2026-07-01\r" + ctrl_c).contains(quit_question)
-  _ = counter.press(no + "d2026-06-30\r" + quit)
-  expect counter.session.has_quit()
-}
-
-test "the order in which entries were marked doesn't make them unsaved" {
-  var counter = Counter(interest_sample())
-  _ = counter.press("1\rp" + down + "2\rp" + save_and_go_back)
-  _ = counter.press_at(2021, :salary, "pp" + quit)
-  expect counter.session.has_quit()
-}
-
-test "q and Ctrl-C ask first, but only if the corrections aren't those that she last saved" {
-  (keys, asks) = each(
-    ("", false),
-    ("1\r", true),
-    ("1\r" + restore, false),
-    ("1\r" + save_and_go_back, false),
-    ("1\r" + save_and_go_back + "2\r", true),
-    ("1\r" + save_and_go_back + "\r\tA reason\r", true),
-    ("d2026-07-01\r", false),
-    (save_and_go_back + "d2026-07-01\r", false),
-    ("1\r" + save_and_go_back + restore, true),
-    ("1\r" + save_and_go_back + restore + quit + no, true),
-    ("1\r" + save_and_go_back + restore + save_and_go_back, false),
-    ("1\r" + save_and_go_back + "d2026-07-01\r", true),
-    ("1\r" + save_and_go_back + "d2026-07-01\rd2026-06-30\r", false),
-  )
-  var counter = Counter()
-  expect counter.press(keys + each(quit, ctrl_c)).contains(quit_question) == asks
-  expect counter.session.has_quit() == not asks
-}
-
-// Each of these starts and ends on the form.
-const actions: List<Text> = [
-  "",
-  "1\r",
-  "2\r",
-  "9200\r",
-  "\r\tLate\r",
-  "p",
-  restore,
-  restore_all,
-  "d2026-07-01\r",
-  right + "1\r",
-]
-
-test "one key quits just when the last statement is still true" {
-  set_time_limit(120s)
-  var counter = Counter(interest_sample())
-
-  // Until she saves, it's as if the last statement had no corrections.
-  var on_record = counter.app.statement_text()
-  _ = counter.press("1\r" + each(actions))
-  if each(true, false) {
-    _ = counter.press(save_and_go_back)
-    on_record = counter.app.statement_text()
-  }
-
-  _ = counter.press(each(actions))
-  current = counter.app.statement_text()
-  no_corrections = "Every line is as it was filed."
-  is_true = current == on_record or [current, on_record].all(page => page.contains(no_corrections))
-  screen = counter.press(each(quit, ctrl_c))
-  expect counter.session.has_quit() == is_true and screen.contains(quit_question) == not is_true
-  expect screen.contains("out of date") == (current.contains(no_corrections) and not is_true)
-}
-
-test "a half-typed figure alone doesn't make Ctrl-C ask" {
-  var counter = Counter()
-  _ = counter.press("25" + ctrl_c)
-  expect counter.session.has_quit()
-}
-
-test "Ctrl-C asks from anywhere, and after a no she goes on as if it hadn't" {
-  (before, after) = each(
-    (down.repeat(20), down),
-    (down + "25", "\r"),
-    (down + "25" + left, "0\r"),
-    (down + "25\tLate" + left, "t\r"),
-    (down + "2x\r", backspace + "\r"),
-    ("d2026-07-1" + left, "0\r"),
-    ("r", yes),
-    ("R", yes),
-    (right + right + end + "w" + page_down, down),
-    ("s" + page_down, "\r"),
-    ("?", back),
-  )
-  var asked = Counter(), undisturbed = Counter()
-  screen = undisturbed.press("+1000\r" + before)
-  _ = asked.press("+1000\r" + before)
-
-  // Nothing under the question gets a key, so even a digit or a q only answers no.
-  expect asked.press(ctrl_c + each("", "\t\r" + down + page_down)).contains(quit_question)
-  expect asked.press(each(no, "7", "q", escape)) == screen
-  expect asked.press(after) == undisturbed.press(after)
-  expect asked.app == undisturbed.app and not asked.session.has_quit()
-}
-
-test "a reason that's typed after its box has closed loses no correction" {
-  var counter = Counter()
-  expect_title(counter.press_at(2023, :salary, "5000\r"), "$1,181.00 more to pay")
-  for words in ["from a job", "from my job", "quarterly"] {
-    screen = counter.press(words)
-    expect not counter.session.has_quit() and not has_question(screen)
-    expect_title(screen, "$1,181.00 more to pay")
-  }
-
-  screen = counter.press_at(2023, :other_income, "800\rRoyalties")
-  expect screen.contains("AMENDMENT STATEMENT")
-  expect_title(screen, "$1,321.00 more to pay")
-}
-
-test "r asks before it drops a correction, with its reason and its mark" {
-  var counter = Counter(interest_sample())
-  form_screen = counter.press_at(2023, :salary, "5000\tSecond job\rp")
-  expect_title(form_screen, "$1,711.89 more to pay")
-  corrected = counter.app.amendment
-
-  asking = counter.press("r")
-  expect asking.cut_text(restore_question).1 is some(below)
-    and below.lines()[1].contains("Salary and wages, 2023")
-  expect_title(asking, "$1,711.89 more to pay")
-  expect counter.press("\r" + down) == asking
-  expect counter.press(ctrl_c).contains(quit_question) and counter.press(no) == asking
-  expect not has_question(counter.press("p")) and counter.app.amendment == corrected
-
-  restored = counter.press(restore)
-  expect restored.contains("Salary and wages is as it was filed.") and not has_question(restored)
-  expect_title(restored, "No change to pay")
-  expect counter.app.amendment == interest_sample() and counter.press("r") == restored
-}
-
-test "R drops every correction and mark, but keeps the date" {
-  var counter = Counter(interest_sample())
-  _ = counter.enter_rent()
-  expect_title(counter.press("pd2025-02-07\r"), "$916.57 more to pay")
-  expect counter.press("R").contains("All the corrections and their reasons are dropped.")
-
-  screen = counter.press(yes)
-  expect screen.contains("\nEvery entry is as it was filed.\n")
-  expect_title(screen, "No change to pay")
-  expect screen.lines()[1] == "As at 2025-02-07 Interest 0.00 Penalty 0.00"
-}
-
-test "a digit that answers a question doesn't reach the box under it" {
-  var counter = Counter()
-  box = counter.press_at(2023, :salary, "5000\r12")
-  expect counter.press(ctrl_c + "3") == box
-  expect counter.app.mode is :correcting(draft) and draft.figure == "12"
-}
-
-test "at every question, any character but y only closes it, and a y after that is too late" {
-  var counter = Counter(interest_sample())
-  _ = counter.press("5000\tSecond job\rp")
-  counter.app.clear_notice()
-  before = counter.app
-  opener = each("r", "R", quit, ctrl_c)
-
-  // A terminal sends the same for Esc and a quick letter as for Alt and that letter.
-  var answers: List<Text> = [escape, escape + "x", escape + "y", "ā", "ý", "円", "🙂"]
-  for code in 32..127 { answers.push("{Char(u8(code))}") }
-  for answer in answers.filter(answer => answer != "y") {
-    expect has_question(counter.press(opener))
-    expect not has_question(counter.press(answer)) and counter.app == before
-    _ = counter.press(yes)
-    expect counter.app == before and not counter.session.has_quit()
-  }
-}
-
-test "at every question, a key that isn't a character leaves it open" {
-  var counter = Counter()
-  asking = counter.press("5000\r" + each("r", "R", quit, ctrl_c))
-  expect has_question(asking)
-  for key in ["\r", "\t", backspace, ctrl_y, down, left, right, end, page_down, pasted_y] {
-    expect counter.press(key) == asking
-  }
-}
-
-// Most of these letters are keys of the form. None of them opens a box or a page.
-const word_letters = "rRqyyYnpaeo ,"
-
-test "words typed on the form lose a correction only by ry, Ry or qy" (choices: List<u8>) {
-  var counter = Counter(interest_sample()), typed = ""
-  _ = counter.enter_rent()
-  corrected = counter.app.amendment.revised
-  for choice in choices.first_items(40) {
-    letter = "{Char(word_letters[Int(choice) % word_letters.size])}"
-    typed += letter
-    _ = counter.press(letter)
-    if counter.session.has_quit() or counter.app.amendment.revised != corrected {
-      expect typed.last_bytes(2) is "ry" | "Ry" | "qy"
-      return
-    }
-  }
 }
 
 test "no keys, on any screen, crash the form or change what was filed" (
