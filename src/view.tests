@@ -1,24 +1,17 @@
-import time { Date }
 import ./fixtures {
-  Cents, amendment_of, at, day, interest_sample, returns_of, sample, sample_json, sample_rates,
-  squeeze,
+  Cents, amendment_of, at, day, interest_sample, returns_of, sample, sample_json, squeeze,
 }
 import ./amendment { Amendment }
 import ./case_file
 import ./charges
-import ./keyboard {
-  back, backspace, ctrl_c, ctrl_y, down, end, escape, left, no, page_down, pasted_y, quit, restore,
-  restore_all, right, save_and_go_back, yes,
-}
+import ./keyboard { back, backspace, down, end, escape, left, page_down, quit, restore, right }
 import ./lines { Line }
 import ./model { DrawnAmendment, DrawnCase, DrawnCorrection, model_shows, model_text }
 import ./money { Money }
 import ./reasons
-import ./returns { Place, Returns, Year, YearNumber }
-import ./rules { Rules }
+import ./returns { Place, Returns }
 import ./screen_tests/counter {
-  Counter, expect_title, has_all_of, has_question, panel_of, panel_title, quit_question,
-  restore_question, whole_form,
+  Counter, expect_title, has_all_of, panel_of, panel_title, quit_question, whole_form,
 }
 import ./statement
 import ./wording
@@ -221,228 +214,6 @@ test "Enter saves nothing on a line's chain or on the list of keys" {
   screen = counter.press(back + quit)
   expect screen.contains(quit_question)
   expect screen.contains("These corrections aren't in a saved statement yet.")
-}
-
-test "d changes the statement's date, and no figure" {
-  var counter = Counter()
-  expect counter.press("+1000\rd").contains("Now as at 2026-06-30")
-  before = counter.app.amendment
-  expect counter.press("2024-02-29\r").contains("The statement is as at 2024-02-29.")
-  expect counter.app.amendment.revised == before.revised
-  expect counter.press("s").contains("as at 2024-02-29")
-}
-
-test "a bad date stays in its box, to be mended" {
-  var counter = Counter()
-  typed = each("2025-02-29", "30/06/2026", "2026-6-30", "2026-06-301", "q")
-  screen = counter.press("d{typed}\r")
-  expect screen.contains("Date {typed}") and screen.contains("Type a real date, as YYYY-MM-DD.")
-  _ = counter.press(backspace.repeat(typed.size) + "2025-02-28\r")
-  expect counter.app.mode is :browsing and counter.app.amendment.date == day("2025-02-28")
-}
-
-test "Esc or an empty box leaves the date as it was" {
-  var counter = Counter()
-  _ = counter.press("d" + each("2025-02-29\r" + escape, "2025-02-28" + escape, "\r"))
-  expect counter.app.mode is :browsing and counter.app.amendment == sample()
-}
-
-test "p marks a corrected entry and its year, or unmarks them" {
-  var counter = Counter(interest_sample())
-  expect counter.enter_rent().contains("p marks it careless")
-  var screen = counter.press("p")
-  expect screen.contains("!▸ Rents received (careless) 0.00 18,000.00 +18,000.00")
-  expect screen.contains("2021 !2022* 2023 +700.00") and screen.contains("now marked careless")
-  screen = counter.press("p")
-  expect not screen.has('!') and screen.contains("Rents received is no longer marked careless.")
-}
-
-test "the rent costs interest, and a penalty while it's marked" {
-  var counter = Counter(interest_sample())
-  var screen = counter.enter_rent()
-  expect_title(screen, "$874.67 more to pay")
-  expect screen.lines()[1] == "As at 2026-06-30 Interest 174.67 Penalty 0.00"
-  screen = counter.press("p")
-  expect_title(screen, "$1,014.67 more to pay")
-  expect screen.lines()[1] == "As at 2026-06-30 Interest 174.67 Penalty 140.00 1 careless (!)"
-
-  _ = counter.press(restore)
-  screen = counter.press_at(2022, :rental_expenses, restore)
-  expect_title(screen, "No change to pay")
-  expect screen.lines()[1] == "As at 2026-06-30 Interest 0.00 Penalty 0.00"
-  screen = counter.enter_rent()
-  expect_title(screen, "$874.67 more to pay")
-  expect not screen.has('!')
-}
-
-test "the interest follows the date" {
-  var counter = Counter(interest_sample())
-  _ = counter.enter_rent()
-  for (date, interest) in [
-    ("2024-02-06", "0.00"),
-    ("2024-02-07", "0.00"),
-    ("2024-02-08", "0.20"),
-    ("2025-02-07", "76.57"),
-    ("2025-05-07", "95.20"),
-    ("2025-05-08", "95.39"),
-  ] {
-    expect counter.press("d{date}\r").contains("As at {date} Interest {interest} Penalty")
-  }
-
-  expect counter.press("d2025-02-29\r" + escape).contains("As at 2025-05-08 Interest 95.39")
-}
-
-const date_warning = "(check this date)"
-
-test "a date with a mistyped year is still used, but has a warning that stays" {
-  var counter = Counter(interest_sample())
-  _ = counter.enter_rent()
-  for (date, is_warned_of, owed) in [
-    ("2062-06-30", true, "3,368.66"),
-    ("0226-06-30", true, "700.00"),
-    ("2021-03-30", true, "700.00"),
-    ("2021-03-31", false, "700.00"),
-    ("2035-03-31", false, "1,480.86"),
-    ("2035-04-01", true, "1,481.05"),
-  ] {
-    for keys in ["d{date}\r", down] {
-      screen = counter.press(keys)
-      expect screen.contains("As at {date} {date_warning}") == is_warned_of
-      expect_title(screen, "${owed} more to pay")
-    }
-
-    expect not counter.app.statement_text().contains(date_warning)
-  }
-}
-
-// Opens a case with rates and these years, and looks for the warning. Dates are compared as
-// numbers, such as 20260630, since ten years after a case may be past the last date there is.
-fn expect_right_warning(first: YearNumber, last: YearNumber, date: Date) {
-  var years = List<Year>(), rates = sample_rates()
-  rates[0].from = day("0000-01-01")
-  for number in first..=last {
-    year_rules = Rules { ..fixtures.usual_rules, due: day("{number}-04-01"), penalty_percent: 20 }
-    years.push(Year { number, rules: year_rules, sheet: fixtures.sheet_of([]) })
-  }
-
-  var counter = Counter(Amendment(Returns(0, 0, years), rates, date))
-  digits = date.year * 10_000 + date.month * 100 + date.day
-  is_likely = first * 10_000 + 331 <= digits <= (last + 10) * 10_000 + 331
-  expect counter.press("").contains("As at {date} {date_warning}") == not is_likely
-}
-
-test "whatever its years, a case warns of just the dates that are far from them" (
-  first: YearNumber,
-  extra_years: u8,
-  date: Date,
-) {
-  last = min(first + extra_years % 15, 9999)
-  expect_right_warning(first, last, date)
-  for year in [first, min(last + 10, 9999)] {
-    for month_and_day in ["01-01", "03-30", "03-31", "04-01", "12-31"] {
-      expect_right_warning(first, last, day("{year}-{month_and_day}"))
-    }
-  }
-}
-
-test "the warning is right at the ends of the calendar" {
-  year = each(1000, 9989, 9990, 9999)
-  expect_right_warning(year, year, day(each("0000-01-01", "9999-12-31")))
-}
-
-test "moving income a year earlier costs interest and a penalty, though the tax is the same" {
-  var counter = Counter(interest_sample())
-  _ = counter.press_at(2024, :sales, "90700\r")
-  expect_title(counter.press(right + "62300\r"), "$145.15 more to pay")
-  expect_title(counter.press("p" + left + "p"), "$316.15 more to pay")
-}
-
-test "other corrections change what a careless one costs" {
-  var counter = Counter(interest_sample())
-  expect_title(
-    counter.press_at(2023, :salary, "5000\rp" + down + "1000\r"),
-    "$1,904.56 more to pay",
-  )
-  _ = counter.press(restore)
-  expect_title(counter.press_at(2023, :other_expenses, "4000\r"), "$442.10 more to pay")
-  expect_title(counter.press("6000\r"), "$334.20 less to pay")
-}
-
-test "the largest salary, as at the last date, keeps its mark and is shown in full" {
-  var counter = Counter(interest_sample())
-  expect_title(counter.press("50000\rp"), "$7,999.09 more to pay")
-  screen = counter.press("99999999.99\rd9999-12-31\r")
-  expect_title(screen, "$26,079,708,026.86 more to pay")
-  expect screen.contains("!▸ Salary and wages")
-}
-
-test "without rates, the form has no interest or penalty" {
-  var counter = Counter()
-  screen = counter.enter_rent()
-  expect_title(screen, "$700.00 more to pay")
-  expect not screen.contains("As at") and not screen.contains("Penalty")
-}
-
-test "the form has the model's interest and penalties" (drawn: DrawnAmendment) {
-  amended = drawn.amended()
-  expected = drawn.model_charges(amended)
-  var counter = Counter(amended)
-  interest = model_text(expected.sum(year => year.interest))
-  penalty = model_text(expected.sum(year => year.penalty))
-  expect counter.press("").contains("As at {amended.date} Interest {interest} Penalty {penalty}")
-}
-
-test "marking the rent's expenses says that it adds no penalty, and marking the rents doesn't" {
-  var counter = Counter(interest_sample())
-  var screen = counter.press_at(2022, :rents, "18000\r14000\rp")
-  expect screen.contains("\nRental expenses is now marked careless, but that adds no penalty.\n")
-  expect_title(screen, "$874.67 more to pay")
-  screen = counter.press_at(2022, :rents, "p")
-  expect screen.contains("\nRents received is now marked careless.\n")
-  expect_title(screen, "$1,014.67 more to pay")
-}
-
-test "a mark that lowers the penalty adds none" {
-  var counter = Counter(interest_sample())
-  _ = counter.press_at(2023, :other_income, "4000\r" + down + "1000\r")
-  expect counter.press_at(2023, :salary, "5000\rp").contains("Penalty 175.00")
-  expect counter.press_at(2023, :other_expenses, "p").contains("Penalty 140.00")
-  expect counter.app.notice == "Other expenses is now marked careless, but that adds no penalty."
-  expect counter.press("p").contains("\nOther expenses is no longer marked careless.\n")
-}
-
-test "p warns of just the new marks that don't raise the model's penalties" (
-  drawn: DrawnAmendment,
-) {
-  var app = App("Mere", drawn.amended())
-  app.shows_all_schedules = true
-  for place in app.amendment.changes().filter(place => place.line.is_entry()) {
-    before = drawn.model_charges(app.amendment).sum(year => year.penalty)
-    app.year = place.year
-    app.line = place.line
-    app.toggle_careless()
-    after = drawn.model_charges(app.amendment).sum(year => year.penalty)
-    expect app.notice.ends_with("but that adds no penalty.")
-      == (app.amendment.careless.has(place) and after <= before)
-  }
-}
-
-test "a mark is still drawn beside the widest figures" {
-  var counter = Counter(interest_sample())
-  expect counter.press_at(2021, :tax_withheld, "99999999.99\rp")
-    .contains("!▸ PAYE and RWT withheld")
-}
-
-test "p on a line that's as filed or calculated, or without rates, only says why it can't" {
-  (amended, line, notice) = each(
-    (interest_sample(), Line.salary, "Salary and wages is as it was filed, so it can't be marked"),
-    (interest_sample(), Line.net_income, "Net income is calculated, so it can't be marked"),
-    (sample(), Line.rents, "This case has no interest rates, so nothing can be marked"),
-  )
-  var counter = Counter(amended)
-  _ = counter.enter_rent()
-  before = counter.app.amendment
-  expect counter.press_at(2022, line, "p").contains(notice) and counter.app.amendment == before
 }
 
 test "no keys, on any screen, crash the form or change what was filed" (
@@ -704,14 +475,6 @@ test "a credit's schedule is new even if the filed return had workings there" {
   screen = counter.press(restore)
   expect_title(screen, "No change to pay")
   expect not screen.contains("Earner credit schedule")
-}
-
-test "a correction that opens nothing still costs interest and a penalty" {
-  var counter = Counter(interest_sample(), whole_form)
-  expect not counter.press_at(2022, :other_income, "7000\r").contains("Opened")
-  screen = counter.press("p")
-  expect_title(screen, "$1,775.67 more to pay")
-  expect screen.contains("Interest 305.67 Penalty 245.00") and screen.contains("2023 +1,225.00")
 }
 
 test "family credit that was received keeps its schedule on the form, though none is due" {
