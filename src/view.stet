@@ -9,7 +9,7 @@ import ./reader
 import ./why_panel
 
 // On a screen this wide, the reasons go beside the form and not below it.
-const wide_screen = 130
+pub const wide_screen = 130
 
 // Below the form, the reasons grow to fit, but leave it this many rows.
 const min_form_rows = 4

@@ -1,17 +1,14 @@
-import ./fixtures {
-  Cents, amendment_of, at, day, interest_sample, returns_of, sample, sample_json, squeeze,
-}
+import ./fixtures { Cents, amendment_of, at, day, interest_sample, returns_of, sample, squeeze }
 import ./amendment { Amendment }
-import ./case_file
 import ./charges
-import ./keyboard { back, backspace, down, end, escape, left, page_down, quit, restore, right }
+import ./keyboard { back, backspace, down, end, escape, left, page_down, quit, right }
 import ./lines { Line }
 import ./model { DrawnAmendment, DrawnCase, DrawnCorrection, model_shows, model_text }
 import ./money { Money }
 import ./reasons
 import ./returns { Place, Returns }
 import ./screen_tests/counter {
-  Counter, expect_title, has_all_of, panel_of, panel_title, quit_question, whole_form,
+  Counter, expect_title, has_all_of, panel_of, panel_title, quit_question,
 }
 import ./statement
 import ./wording
@@ -120,16 +117,6 @@ test "a calculated line can't be typed over" {
   var counter = Counter()
   expect counter.press("\t\t" + each("5", "\r", "r")).contains("Net income is calculated")
   expect counter.app.mode is :browsing and counter.app.amendment == sample()
-}
-
-test "rent opens the rental schedule and leads her to it, and a loss opens it in later years" {
-  var counter = Counter()
-  screen = counter.press(right + right + down.repeat(3) + "5000\r")
-  expect screen.contains("Opened: Rental schedule 2023") and screen.contains("Rental schedule NEW")
-  expect screen.contains("asks for Rental expenses and Mortgage interest")
-  expect screen.contains("Feeds Rental profit")
-  expect counter.app.cursor() == at(2023, :rental_expenses)
-  expect counter.press("6000\r").contains("Opened: Rental schedule 2024, 2025")
 }
 
 test "n visits every change in turn" {
@@ -241,29 +228,6 @@ test "no keys, on any screen, crash the form or change what was filed" (
   expect counter.app.amendment.filed == start.filed
 }
 
-test "every figure that counts is drawn on its own row, and the others only after a" (
-  drawn: DrawnCase,
-  corrections: List<DrawnCorrection>,
-) {
-  amended = drawn.amended(corrections)
-  var counter = Counter(amended, whole_form)
-  shows_all = each(false, true)
-  if shows_all { _ = counter.press("a") }
-  for year in 0..drawn.years.size {
-    screen = counter.press(if year == 0 { "" } else { right })
-    rows = screen.lines().map(row => row.trim_prefix("▸ "))
-    for line in Line.all {
-      filed = amended.filed.years[year].sheet.get(line)
-      revised = amended.revised.years[year].sheet.get(line)
-      if filed == 0 and revised == 0 { continue }
-      var row = "{line.title} {line.format(filed)} {line.format(revised)}"
-      if revised > filed { row += " +{line.format(revised - filed)}" }
-      if revised < filed { row += " -{line.format(filed - revised)}" }
-      expect rows.has(row) == (shows_all or model_shows(amended, Place { year, line }))
-    }
-  }
-}
-
 test "on a small screen, she can scroll to every line" {
   var counter = Counter()
   var screen = counter.press("a")
@@ -308,85 +272,6 @@ test "the panel has each changed line's own rule, workings, causes and correctio
   }
 }
 
-test "each schedule is announced when an entry opens it, and she's led to what it asks for" {
-  (line, figure, opened, next) = each(
-    (Line.sales, "1", "Business schedule 2021", Line.purchases),
-    (Line.rents, "1", "Rental schedule 2021", Line.rental_expenses),
-    (Line.other_expenses, "1", "Loss schedule 2021, 2022", Line.other_expenses),
-    (Line.children, "1", "Family credit schedule 2021", Line.family_received),
-    (Line.salary, "24000", "Earner credit schedule 2021", Line.salary),
-  )
-  var counter = Counter(amendment_of(returns_of([[], []])))
-  counter.app.line = line
-  expect counter.press("{figure}\r").contains("\nOpened: {opened}\n")
-  expect counter.app.cursor() == at(2021, next)
-}
-
-test "one entry can open several schedules" {
-  var counter = Counter(amendment_of(returns_of([[(:donations, 30)]])))
-  expect counter.press("24000\r")
-    .contains("Opened: Earner credit schedule 2021; Donation credit schedule 2021")
-}
-
-test "the last of three new schedules is announced too" {
-  var counter = Counter(amendment_of(returns_of([[(:donations, 30)]])))
-  screen = counter.press(down.repeat(3) + "24000\r").replace("\n", " ")
-  expect screen.contains("Earner credit schedule 2021; Donation credit schedule 2021")
-}
-
-test "a schedule that opens in many years is announced with their count" {
-  (count, years) = each((5, "2021, 2022, 2023, 2024, 2025"), (6, "in 6 years from 2021"))
-  var counter = Counter(amendment_of(returns_of(List.filled(count, []))))
-  expect counter.press(down.repeat(5) + "1\r").contains("\nOpened: Loss schedule {years}\n")
-}
-
-test "restoring an entry can open a schedule" {
-  var counter = Counter()
-  expect not counter.press_at(2022, :other_expenses, "5000\r").contains("Opened")
-  var screen = counter.press_at(2022, :other_income, "10000\r")
-  expect_title(screen, "$875.00 more to pay")
-  expect not screen.contains("Opened")
-
-  screen = counter.press_at(2022, :other_expenses, restore)
-  expect screen.contains("\nOpened: Earner credit schedule 2022\n")
-  expect_title(screen, "$1,605.97 more to pay")
-  expect counter.app.cursor() == at(2022, :other_expenses)
-}
-
-test "she stays where she is if she opens a schedule by typing in it" {
-  var counter = Counter()
-  expect counter.press("a\t\t" + down + "100\r").contains("Opened: Rental schedule 2021")
-  expect counter.press("a").contains("Mortgage interest 0.00 100.00 +100.00")
-  expect counter.app.cursor() == at(2021, :mortgage_interest)
-}
-
-test "a credit that comes to nothing opens no schedule, but the statement has its workings" {
-  var counter = Counter(size: whole_form)
-  screen = counter.press_at(2024, :other_income, "20000\r")
-  expect_title(screen, "$10,099.12 more to pay")
-  expect counter.app.notice == "Other income is now 20,000.00."
-  expect not screen.contains("Earner credit schedule")
-  for line in [Line.net_income, :taxable_income, :income_tax, :family_credit, :credits, :balance] {
-    _ = counter.press("n")
-    expect counter.app.cursor() == at(2024, line)
-  }
-
-  _ = counter.press_at(2024, :family_credit, "\t")
-  expect counter.app.cursor() == at(2024, :donations_allowed)
-  page = counter.app.statement_text()
-  expect not page.contains("Newly needed") and page.contains("Full earner credit: 0.00 → 520.00")
-}
-
-test "a shows the schedule of a credit that comes to nothing, and then n and Tab stop there" {
-  var counter = Counter(size: whole_form)
-  screen = counter.press_at(2024, :other_income, "20000\ra")
-  expect screen.contains("Earner credit schedule not needed\nFull earner credit 0.00 520.00")
-  _ = counter.press_at(2024, :family_credit, each("n", "\t"))
-  expect counter.app.cursor() == at(2024, :earner_full)
-  expect not counter.press("a").contains("Earner credit schedule")
-  expect counter.app.cursor() == at(2024, :donations_allowed)
-}
-
 test "n visits just the changes that are on the form, in every year, and then starts again" (
   drawn: DrawnCase,
   corrections: List<DrawnCorrection>,
@@ -399,148 +284,6 @@ test "n visits just the changes that are on the form, in every year, and then st
   for place in shown + shown {
     app.next_change()
     expect app.cursor() == place
-  }
-}
-
-test "the earner credit's schedule comes and goes with the credit itself" {
-  var counter = Counter(size: whole_form)
-  var screen = counter.press_at(2022, :other_income, "7000\r")
-  expect_title(screen, "$1,225.00 more to pay")
-  expect counter.app.amendment.revised.get(at(2022, :earner_abated)) == 520
-  expect not screen.contains("Opened") and not screen.contains("Earner credit schedule")
-
-  screen = counter.press("10000\r")
-  expect_title(screen, "$1,605.97 more to pay")
-  expect counter.app.notice == "Opened: Earner credit schedule 2022"
-  expect screen.contains("Earner credit schedule NEW")
-  expect screen.contains("\nEarner credit 0.00 86.42")
-
-  screen = counter.press("29626.54\r")
-  expect_title(screen, "$4,203.55 more to pay")
-  expect screen.contains("\nEarner credit 0.00 1.00")
-
-  screen = counter.press("29626.55\r")
-  expect_title(screen, "$4,204.55 more to pay")
-  expect not screen.contains("Earner credit schedule")
-}
-
-test "a filed credit's schedule stays, and a child opens one only if some credit is left" {
-  var counter = Counter(size: whole_form)
-  var screen = counter.press_at(2023, :salary, "30000\r")
-  expect_title(screen, "$7,865.00 more to pay")
-  expect screen.contains("\nEarner credit schedule\n")
-  expect screen.contains("\nEarner credit 306.00 0.00")
-
-  screen = counter.press_at(2023, :children, "1\r")
-  expect_title(screen, "$7,865.00 more to pay")
-  expect counter.app.amendment.revised.get(at(2023, :family_full)) == 6_640
-  expect not screen.contains("Opened") and not screen.contains("Family credit schedule")
-  expect counter.app.cursor() == at(2023, :children)
-
-  screen = counter.press("2\r")
-  expect_title(screen, "$4,711.00 more to pay")
-  expect counter.app.notice == "Opened: Family credit schedule 2023"
-  expect screen.contains("\nFamily credit 0.00 3,154.00")
-}
-
-test "a donation credit that rounds down to nothing opens no schedule" {
-  var counter = Counter(size: whole_form)
-  _ = counter.press_at(2022, :other_income, "10000\r")
-  var screen = counter.press_at(2022, :donations, "3\r")
-  expect_title(screen, "$1,605.97 more to pay")
-  expect not screen.contains("Donation credit schedule")
-
-  screen = counter.press("3.01\r")
-  expect_title(screen, "$1,604.97 more to pay")
-  expect counter.app.notice == "Opened: Donation credit schedule 2022"
-  expect screen.contains("\nDonation credit 0.00 1.00")
-}
-
-test "a credit's schedule is new even if the filed return had workings there" {
-  file = sample_json
-    .replace("91250.00", "101250")
-    .replace("36472.00", "46472")
-    .replace("5402.60", "7152.60")
-    .replace("1009.60", "3065.60")
-  var counter = Counter(amendment_of(case_file.parse(file).filed), whole_form)
-  expect counter.app.amendment.filed.get(at(2023, :earner_full)) == 520
-  expect not counter.press_at(2023, :other_expenses, "").contains("Earner credit schedule")
-
-  var screen = counter.press("10000\r")
-  expect_title(screen, "$2,056.00 less to pay")
-  expect screen.contains("Earner credit schedule NEW")
-  expect screen.contains("\nEarner credit 0.00 306.00")
-  expect counter.app.statement_text().contains("Newly needed: Earner credit schedule")
-
-  screen = counter.press(restore)
-  expect_title(screen, "No change to pay")
-  expect not screen.contains("Earner credit schedule")
-}
-
-test "family credit that was received keeps its schedule on the form, though none is due" {
-  filed = returns_of([[(:salary, 90_000), (:children, 1), (:family_received, 500)]])
-  var counter = Counter(amendment_of(filed), whole_form)
-  screen = counter.press("")
-  expect screen.contains("Family credit schedule\n▸ Family credit received 500.00 500.00")
-  expect screen.contains("\nFamily credit 0.00 0.00")
-  expect counter.press_at(2021, :family_received, "0\r")
-    .contains("Family credit received 500.00 0.00 -500.00")
-}
-
-test "entering family credit received opens its schedule, though none is due" {
-  var counter = Counter(size: whole_form)
-  _ = counter.press("a")
-  expect_title(counter.press_at(2022, :family_received, "500\r"), "$500.00 more to pay")
-  expect counter.app.notice == "Opened: Family credit schedule 2022"
-  expect counter.press("a")
-    .contains("Family credit schedule NEW\n▸ Family credit received 0.00 500.00")
-  expect not counter.press(restore).contains("Family credit schedule")
-}
-
-fn has_family_hint(screen: Str) -> Bool {
-  has_all_of(panel_of(screen), "No family credit is due. If any was received, press a to enter it.")
-}
-
-test "a child's panel leads her to family credit that has to be paid back" {
-  var counter = Counter(size: each((80, 24), (wide_screen, 24)))
-  _ = counter.press_at(2023, :salary, "30000\r")
-  expect not has_family_hint(counter.press_at(2023, :children, ""))
-  screen = counter.press("1\r")
-  expect has_family_hint(screen)
-  expect_title(screen, "$7,865.00 more to pay")
-  expect not has_family_hint(counter.press("a"))
-
-  expect_title(counter.press_at(2023, :family_received, "3000\r"), "$10,865.00 more to pay")
-  expect counter.press("a").contains("Family credit received 0.00 3,000.00")
-  expect not has_family_hint(counter.press_at(2023, :children, ""))
-}
-
-test "there's no hint about family credit if some is due, or the year has none" {
-  var counter = Counter()
-  _ = counter.press_at(2023, :salary, "30000\r")
-  _ = counter.press_at(2023, :children, "2\r")
-  expect counter.app.amendment.revised.get(at(2023, :family_credit)) == 3_154
-  expect not has_family_hint(counter.press_at(2023, :children, ""))
-
-  var years = copy sample().filed.years
-  years[2].rules.family_credit = none
-  counter = Counter(amendment_of(Returns(0, 0, years)))
-  expect not has_family_hint(counter.press_at(2023, :children, "1\r"))
-}
-
-test "wherever family credit could have been received, she sees its entry or how to reach it" (
-  drawn: DrawnCase,
-  corrections: List<DrawnCorrection>,
-) {
-  amended = drawn.amended(corrections)
-  var counter = Counter(amended, whole_form)
-  _ = counter.press(each("", "a"))
-  for year in amended.revised.years {
-    could_receive = year.sheet.get(:children) != 0 and year.rules.family_credit is not none
-    screen = counter.press_at(year.number, :children, "")
-    has_entry = screen.contains("▸ Family credit received")
-    expect has_family_hint(screen) == (could_receive and not has_entry)
-    expect not has_family_hint(counter.press(down))
   }
 }
 
