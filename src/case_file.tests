@@ -1,5 +1,6 @@
 import ./fixtures { day, interest_sample_json, sample_json }
-import ./model { DrawnCase, model_balance }
+import ./generated { DrawnCase }
+import ./model { model_balance }
 
 const accepted = "it was accepted"
 

@@ -1,6 +1,7 @@
 import ./fixtures { at, day, interest_sample, sample }
+import ./generated { DrawnAmendment }
 import ./lines { Line }
-import ./model { DrawnAmendment }
+import ./model { model_charges }
 
 fn Amendment.correct_carelessly(edit self, number: Int, line: Line, amount: Money) {
   @correct(at(number, line), amount)
@@ -74,7 +75,7 @@ test "without rates, there's only the change" {
 
 test "each year's charge matches the model" (drawn: DrawnAmendment) {
   amended = drawn.amended()
-  expected = drawn.model_charges(amended).map(year => Charge {
+  expected = model_charges(drawn, amended).map(year => Charge {
     change: Money.units(year.revised - year.filed),
     interest: Money.units(year.interest),
     careful_balance: Money.units(year.careful),

@@ -1,5 +1,6 @@
 import ./fixtures { day, sample_rates }
-import ./model { DrawnDay, DrawnRates, drawn_date, model_daily_rates, model_interest, to_rates }
+import ./generated { DrawnDay, DrawnRates, drawn_date, to_rates }
+import ./model { model_daily_rates, model_interest }
 
 fn period(first: Str, last: Str, percent: Percent) -> Period {
   Period { first: day(first).day_number(), last: day(last).day_number(), percent }

@@ -1,6 +1,6 @@
 import ./charges
 import ./fixtures { Slip, at, sample, sample_after }
-import ./model { DrawnCase, DrawnCorrection }
+import ./generated { DrawnCase, DrawnCorrection }
 
 test "a chain runs from the correction, through the carried loss, to a later year's tax" {
   var amended = sample()

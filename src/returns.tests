@@ -1,5 +1,6 @@
 import ./fixtures { Cents, returns_of }
-import ./model { DrawnYear, model_balance }
+import ./generated { DrawnYear }
+import ./model { model_balance }
 
 fn Returns.each_year(self, line: Line) -> List<Money> { @years.map(year => year.sheet.get(line)) }
 

@@ -2,10 +2,8 @@ import ./fixtures {
   Slip, amendment_of, at, day, interest_sample, sample, sample_after, sheet_of, squeeze,
   usual_rules,
 }
-import ./model {
-  DrawnAmendment, DrawnCase, DrawnCorrection, drawn_date, model_daily_rates, model_needs,
-  model_text,
-}
+import ./generated { DrawnAmendment, DrawnCase, DrawnCorrection, drawn_date }
+import ./model { model_charges, model_daily_rates, model_needs, model_text }
 import ./returns { Returns, Year }
 import ./rules { Abatement, Band, FamilyCredit, Rules }
 
@@ -301,7 +299,7 @@ test "with rates, a table of each year's charges comes before the one total" (
   page = write("Mere", amended)
   var rows: List<Text> = ["Year Change Interest Penalty Total"]
   var change = 0, interest = 0, penalty = 0
-  for index, year in drawn.model_charges(amended) {
+  for index, year in model_charges(drawn, amended) {
     rows.push(
       "{2021 + index} {expected_charges(year.revised - year.filed, year.interest, year.penalty)}"
     )
@@ -336,7 +334,7 @@ fn read_daily_rates(working: Str, due: Date) -> List<Int> {
 test "each changed year's interest can be redone from its working" (drawn: DrawnAmendment) {
   amended = drawn.amended()
   paragraphs = write("Mere", amended).split_text("\n\n").list()
-  for index, year in drawn.model_charges(amended) {
+  for index, year in model_charges(drawn, amended) {
     change = year.revised - year.filed
     title = "{2021 + index}: {model_text(change.abs())} was {if change > 0 { "under" } else { "over" }}paid"
     found = paragraphs.first_where(paragraph => paragraph.starts_with(title))
@@ -354,7 +352,7 @@ test "each changed year's interest can be redone from its working" (drawn: Drawn
 test "each shortfall's penalty can be redone from its working" (drawn: DrawnAmendment) {
   amended = drawn.amended()
   page = squeeze(write("Mere", amended))
-  for index, year in drawn.model_charges(amended) {
+  for index, year in model_charges(drawn, amended) {
     title = "{2021 + index}: a shortfall of"
     if year.shortfall == 0 {
       expect not page.contains(title)

@@ -1,5 +1,6 @@
 import ./fixtures { at, returns_of, sample }
-import ./model { DrawnCase, DrawnCorrection, model_round }
+import ./generated { DrawnCase, DrawnCorrection }
+import ./model { model_round }
 import ./money { Rate, Rounding }
 import ./returns { Year }
 import ./rules { Abatement }

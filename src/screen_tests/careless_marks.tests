@@ -1,9 +1,10 @@
 // Marking an entry careless, and the interest and penalties that the form shows.
 import ../app { App }
 import ../fixtures { interest_sample, sample }
+import ../generated { DrawnAmendment }
 import ../keyboard { down, left, restore, right }
 import ../lines { Line }
-import ../model { DrawnAmendment, model_text }
+import ../model { model_charges, model_text }
 import ./counter { Counter, expect_title, whole_form }
 
 test "p marks a corrected entry and its year, or unmarks them" {
@@ -97,7 +98,7 @@ test "the largest salary, as at the last date, keeps its mark and is shown in fu
 
 test "the form has the model's interest and penalties" (drawn: DrawnAmendment) {
   amended = drawn.amended()
-  expected = drawn.model_charges(amended)
+  expected = model_charges(drawn, amended)
   var counter = Counter(amended)
   interest = model_text(expected.sum(year => year.interest))
   penalty = model_text(expected.sum(year => year.penalty))
@@ -131,11 +132,11 @@ test "p warns of just the new marks that don't raise the model's penalties" (
   var app = App("Mere", drawn.amended())
   app.shows_all_schedules = true
   for place in app.amendment.changes().filter(place => place.line.is_entry()) {
-    before = drawn.model_charges(app.amendment).sum(year => year.penalty)
+    before = model_charges(drawn, app.amendment).sum(year => year.penalty)
     app.year = place.year
     app.line = place.line
     app.toggle_careless()
-    after = drawn.model_charges(app.amendment).sum(year => year.penalty)
+    after = model_charges(drawn, app.amendment).sum(year => year.penalty)
     expect app.notice.ends_with("but that adds no penalty.")
       == (app.amendment.careless.has(place) and after <= before)
   }

@@ -1,9 +1,9 @@
 // A credit's schedule is on the form only while that credit comes to something.
 import ../case_file
 import ../fixtures { amendment_of, at, returns_of, sample, sample_json }
+import ../generated { DrawnCase, DrawnCorrection }
 import ../keyboard { down, restore }
 import ../lines { Line }
-import ../model { DrawnCase, DrawnCorrection }
 import ../returns { Returns }
 import ../view { wide_screen }
 import ./counter { Counter, expect_title, has_all_of, panel_of, whole_form }

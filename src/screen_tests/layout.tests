@@ -2,8 +2,8 @@
 import ../app { App }
 import ../charges
 import ../fixtures { amendment_of, interest_sample, returns_of, sample }
+import ../generated { DrawnCase, DrawnCorrection }
 import ../keyboard { down, right }
-import ../model { DrawnCase, DrawnCorrection }
 import ./counter { Counter }
 
 test "the form opens on the first year's filed figures" {

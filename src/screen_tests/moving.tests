@@ -1,9 +1,10 @@
 // Moving through the form's lines, schedules, years and changes.
 import ../app { App }
 import ../fixtures { at, sample }
+import ../generated { DrawnCase, DrawnCorrection }
 import ../keyboard { down, left, right }
 import ../lines { Line }
-import ../model { DrawnCase, DrawnCorrection, model_shows }
+import ../model { model_shows }
 import ./counter { Counter, panel_title }
 
 test "the arrows move through lines and years, and stop at the ends" {

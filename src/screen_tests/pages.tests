@@ -1,8 +1,8 @@
 // The pages that she reads in place of the form: a line's chain, the statement and the keys.
 import ../amendment { Amendment }
 import ../fixtures { at, day, interest_sample, sample, squeeze }
+import ../generated { DrawnCase, DrawnCorrection }
 import ../keyboard { back, down, end, escape, page_down, quit, right }
-import ../model { DrawnCase, DrawnCorrection }
 import ../statement
 import ./counter { Counter, has_all_of, panel_title, quit_question }
 

@@ -1,9 +1,10 @@
 // The panel that explains the line under the cursor.
 import ../amendment { Amendment }
 import ../fixtures { amendment_of, at, day, interest_sample, sample }
+import ../generated { DrawnAmendment, DrawnCase, DrawnCorrection }
 import ../keyboard { down, end, right }
 import ../lines { Line }
-import ../model { DrawnAmendment, DrawnCase, DrawnCorrection, model_shows }
+import ../model { model_shows }
 import ../money { Money }
 import ../reasons
 import ../returns { Place, Returns }

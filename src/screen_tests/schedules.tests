@@ -1,8 +1,9 @@
 // Which schedules are on the form, how one that opens is announced, and where she's led.
 import ../fixtures { amendment_of, at, returns_of }
+import ../generated { DrawnCase, DrawnCorrection }
 import ../keyboard { down, restore, right }
 import ../lines { Line }
-import ../model { DrawnCase, DrawnCorrection, model_shows }
+import ../model { model_shows }
 import ../returns { Place }
 import ./counter { Counter, expect_title, whole_form }
 
