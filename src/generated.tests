@@ -5,11 +5,12 @@ import ./amendment { Amendment }
 import ./fixtures { Cents, amendment_of }
 import ./interest { InterestRate, Rates }
 import ./lines { Line }
-import ./money { Money, Rounding }
+import ./money { Money, Percent, Rounding }
 import ./returns { Place, Returns, Year, YearNumber }
 import ./rules { Abatement, Band, EarnerCredit, FamilyCredit, Rules }
 import ./sheet
 
+// A rate, in hundredths of a percent.
 pub type Hundredths = Int where 0 <= it <= 10_000
 
 pub data DrawnCase { opening_loss: Cents, opening_rental_loss: Cents, years: DrawnYears }
@@ -23,53 +24,89 @@ pub fn DrawnCase.filed(self) -> Returns {
   Returns(Money.units(@opening_loss), Money.units(@opening_rental_loss), years)
 }
 
-pub data DrawnYear {
-  entries: List<(Line, Cents)>,
-  children: u8,
-  thresholds: [Cents; 5],
-  credits: [Cents; 3],
-  rates: [Hundredths; 7],
-  roundings: [Rounding; 3],
-  ring_fences: Bool,
-  has_family_credit: Bool,
-  has_earner_credit: Bool,
-}
-
-pub fn DrawnYear.band_starts(self) -> [Int; 3] {
-  [0, 1 + @thresholds[0], 2 + @thresholds[0] + @thresholds[1]]
-}
+// If a line is among the entries more than once, its last figure counts.
+pub data DrawnYear { entries: List<(Line, Cents)>, children: u8, rules: DrawnRules }
 
 pub fn DrawnYear.to_year(self, number: YearNumber) -> Year {
   var figures = sheet.blank()
   for (line, cents) in @entries { figures.set(line, Money.units(cents)) }
   figures.set(:children, Money(@children % 5))
-  rates = @rates.map(rate => money.Rate.units(rate))
+  Year { number, rules: @rules.to_rules(), sheet: figures }
+}
+
+pub data DrawnRules {
+  bands: DrawnBands,
+  income_rounding: Rounding,
+  tax_rounding: Rounding,
+  credit_rounding: Rounding,
+  interest_allowed_rate: Hundredths,
+  ring_fences: Bool,
+  donation_rate: Hundredths,
+
+  // These aren't optionals, since far fewer generated years would then have a credit.
+  has_family_credit: Bool,
+  family: DrawnFamilyCredit,
+  has_earner_credit: Bool,
+  earner: DrawnEarnerCredit,
+}
+
+// A band is a cent wider than is drawn, so that none is empty.
+pub data DrawnBands {
+  low_width: Cents,
+  low_rate: Hundredths,
+  middle_width: Cents,
+  middle_rate: Hundredths,
+  top_rate: Hundredths,
+}
+
+// Returns where each band starts, and its rate.
+pub fn DrawnBands.list(self) -> List<(Int, Hundredths)> {
+  middle_start = @low_width + 1
+  top_start = middle_start + @middle_width + 1
+  [(0, @low_rate), (middle_start, @middle_rate), (top_start, @top_rate)]
+}
+
+pub data DrawnFamilyCredit {
+  first_child: Cents,
+  each_other_child: Cents,
+  abatement: DrawnAbatement,
+}
+
+pub data DrawnEarnerCredit { amount: Cents, min_income: Cents, abatement: DrawnAbatement }
+pub data DrawnAbatement { above: Cents, rate: Hundredths }
+
+fn DrawnRules.to_rules(self) -> Rules {
   family = FamilyCredit {
-    first_child: Money.units(@credits[0]),
-    each_other_child: Money.units(@credits[1]),
-    abatement: Abatement { above: Money.units(@thresholds[2]), percent: rates[5] },
+    first_child: Money.units(@family.first_child),
+    each_other_child: Money.units(@family.each_other_child),
+    abatement: @family.abatement.to_abatement(),
   }
 
   earner = EarnerCredit {
-    amount: Money.units(@credits[2]),
-    min_income: Money.units(@thresholds[3]),
-    abatement: Abatement { above: Money.units(@thresholds[4]), percent: rates[6] },
+    amount: Money.units(@earner.amount),
+    min_income: Money.units(@earner.min_income),
+    abatement: @earner.abatement.to_abatement(),
   }
 
-  year_rules = Rules {
-    bands: [0, 1, 2].map(i => Band { above: Money.units(@band_starts()[i]), percent: rates[i] }),
-    income_rounding: @roundings[0],
-    tax_rounding: @roundings[1],
-    credit_rounding: @roundings[2],
-    interest_allowed_percent: rates[3],
+  Rules {
+    bands: @bands.list()
+      .map(((start, rate)) => Band { above: Money.units(start), percent: to_percent(rate) }),
+    income_rounding: @income_rounding,
+    tax_rounding: @tax_rounding,
+    credit_rounding: @credit_rounding,
+    interest_allowed_percent: to_percent(@interest_allowed_rate),
     ring_fences_rental_losses: @ring_fences,
-    donation_percent: rates[4],
+    donation_percent: to_percent(@donation_rate),
     family_credit: if @has_family_credit { family } else { none },
     earner_credit: if @has_earner_credit { earner } else { none },
   }
-
-  Year { number, rules: year_rules, sheet: figures }
 }
+
+fn DrawnAbatement.to_abatement(self) -> Abatement {
+  Abatement { above: Money.units(@above), percent: to_percent(@rate) }
+}
+
+fn to_percent(rate: Hundredths) -> Percent { money.Rate.units(rate) }
 
 // Its numbers choose among the case's years and the entries, so that none is wasted.
 pub data DrawnCorrection { year: u8, entry: u8, cents: Cents }
@@ -109,8 +146,8 @@ pub fn to_rates(drawn: DrawnRates) -> Rates {
   for rate in drawn {
     rates.push(InterestRate {
       from: drawn_date(day),
-      underpaid_percent: money.Rate.units(rate.underpaid),
-      overpaid_percent: money.Rate.units(rate.overpaid),
+      underpaid_percent: to_percent(rate.underpaid),
+      overpaid_percent: to_percent(rate.overpaid),
     })
 
     day += 1 + Int(rate.extra_days)
@@ -134,7 +171,7 @@ pub fn DrawnAmendment.amended(self) -> Amendment {
   var years = copy plain.years
   for index in 0..years.size {
     years[index].rules.due = drawn_date(@dues[index])
-    years[index].rules.penalty_percent = money.Rate.units(@penalties[index])
+    years[index].rules.penalty_percent = to_percent(@penalties[index])
   }
 
   filed = Returns(plain.opening.get(:loss_carried), plain.opening.get(:rental_loss_carried), years)

@@ -1,7 +1,7 @@
 // A plain model of the worksheets, the interest and the penalties. It works in whole cents, and
 // calls none of the program's arithmetic.
 import ./amendment { Amendment }
-import ./generated { DrawnAmendment, DrawnCase, DrawnRates, DrawnYear }
+import ./generated { DrawnAbatement, DrawnAmendment, DrawnCase, DrawnRates, DrawnRules, DrawnYear }
 import ./lines { Line, Schedule }
 import ./money { Rounding }
 import ./returns { Place, Year }
@@ -28,37 +28,55 @@ fn model_offset(profit: Int, edit pool: Int) -> Int {
   max(left, 0)
 }
 
+fn model_tax(taxable: Int, rules: DrawnRules) -> Int {
+  var untaxed = taxable, product = 0
+  for (start, rate) in reverse rules.bands.list() {
+    if untaxed <= start { continue }
+    product += (untaxed - start) * rate
+    untaxed = start
+  }
+
+  model_round(product, rules.tax_rounding)
+}
+
+// Returns how much a credit shrinks by, at this net income.
+fn model_reduction(net: Int, abatement: DrawnAbatement, rounding: Rounding) -> Int {
+  model_round(max(net - abatement.above, 0) * abatement.rate, rounding)
+}
+
 pub fn model_balance(year: DrawnYear, edit loss: Int, edit rental_loss: Int) -> Int {
-  [income_rounding, tax_rounding, credit_rounding] = year.roundings
+  rules = year.rules
   var rent = year.entry(:rents) - year.entry(:rental_expenses)
-  rent -= model_round(year.entry(:mortgage_interest) * year.rates[3], income_rounding)
-  if rent > 0 or year.ring_fences { rent = model_offset(rent, edit rental_loss) }
+  rent -= model_round(
+    year.entry(:mortgage_interest) * rules.interest_allowed_rate,
+    rules.income_rounding,
+  )
+  if rent > 0 or rules.ring_fences { rent = model_offset(rent, edit rental_loss) }
 
   var net = rent + year.entry(:salary) + year.entry(:interest) + year.entry(:other_income)
   net += year.entry(:sales) - year.entry(:purchases) - year.entry(:business_expenses)
   net -= year.entry(:other_expenses)
-  taxable = model_round(model_offset(net, edit loss) * 10_000, income_rounding)
+  taxable = model_round(model_offset(net, edit loss) * 10_000, rules.income_rounding)
+  tax = model_tax(taxable, rules)
 
-  var untaxed = taxable, product = 0
-  for i, start in reverse year.band_starts() {
-    if untaxed <= start { continue }
-    product += (untaxed - start) * year.rates[i]
-    untaxed = start
-  }
-
-  tax = model_round(product, tax_rounding)
   var family = 0, earner = 0
-  if year.has_family_credit {
-    for child in 0..Int(year.children % 5) { family += year.credits[min(child, 1)] }
-    family -= model_round(max(net - year.thresholds[2], 0) * year.rates[5], credit_rounding)
+  if rules.has_family_credit {
+    credit = rules.family
+    for child in 0..Int(year.children % 5) {
+      family += if child == 0 { credit.first_child } else { credit.each_other_child }
+    }
+
+    family -= model_reduction(net, credit.abatement, rules.credit_rounding)
   }
 
-  if year.has_earner_credit {
-    if family <= 0 and net >= year.thresholds[3] { earner = year.credits[2] }
-    earner -= model_round(max(net - year.thresholds[4], 0) * year.rates[6], credit_rounding)
+  if rules.has_earner_credit {
+    credit = rules.earner
+    if family <= 0 and net >= credit.min_income { earner = credit.amount }
+    earner -= model_reduction(net, credit.abatement, rules.credit_rounding)
   }
 
-  gifts = model_round(min(year.entry(:donations), taxable) * year.rates[4], credit_rounding)
+  gifts =
+    model_round(min(year.entry(:donations), taxable) * rules.donation_rate, rules.credit_rounding)
   paid = year.entry(:tax_withheld) + year.entry(:provisional_tax) - year.entry(:family_received)
   tax - max(family, 0) - earner.clamp(0, tax) - gifts - paid
 }
@@ -123,7 +141,7 @@ pub fn model_charges(drawn: DrawnAmendment, amended: Amendment) -> List<ModelCha
   var found = List<ModelCharge>()
   for year, revised in drawn.case.model_balances(amended, _ => false) {
     (filed, careful) = (all_filed[year], all_careful[year])
-    rounding = drawn.case.years[year].roundings[1]
+    rounding = drawn.case.years[year].rules.tax_rounding
     daily_rates = model_daily_rates(revised - filed, drawn.rates, drawn.dues[year], drawn.date)
     shortfall = max(min(revised - filed, revised - careful), 0)
     found.push(ModelCharge {

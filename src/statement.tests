@@ -344,7 +344,7 @@ test "each changed year's interest can be redone from its working" (drawn: Drawn
     expect working.contains("Due      {due}\n")
     expect read_daily_rates(working, due)
       == model_daily_rates(change, drawn.rates, drawn.dues[index], drawn.date)
-    expect working.contains(drawn.case.years[index].roundings[1].description)
+    expect working.contains(drawn.case.years[index].rules.tax_rounding.description)
     expect working.trim().ends_with("Interest {signed(:balance, year.interest)}")
   }
 }
@@ -368,7 +368,7 @@ test "each shortfall's penalty can be redone from its working" (drawn: DrawnAmen
         "Revised {model_text(year.revised)}",
         "Rule Revised balance − the greater of the other two",
         "Penalty {percent} × {model_text(year.shortfall)},",
-        "{drawn.case.years[index].roundings[1].description} → {model_text(year.penalty)}",
+        "{drawn.case.years[index].rules.tax_rounding.description} → {model_text(year.penalty)}",
       ].join(" ")
     )
   }
