@@ -1,5 +1,6 @@
 import ./charges
-import ./fixtures { Slip, at, interest_sample, sample, sample_after }
+import ./fixtures { at, interest_sample, sample }
+import ./generated { DrawnCorrection, with_corrections }
 
 test "income that was left off one year is taxed two years later, when the loss runs out" {
   var amended = sample()
@@ -53,13 +54,12 @@ test "a mark survives a new figure, but not the filed one" {
   expect amended == interest_sample()
 }
 
-test "restoring the entries, one by one or all at once, leaves no difference" (slips: List<Slip>) {
-  var one_by_one = sample_after(slips), all_at_once = sample_after(slips)
+test "restoring the entries, one by one or all at once, leaves no difference" (
+  corrections: List<DrawnCorrection>,
+) {
+  var one_by_one = with_corrections(sample(), corrections), all_at_once = copy one_by_one
   expect one_by_one.filed == sample().filed
-  for slip in slips {
-    if slip.line.is_entry() { one_by_one.restore(at(slip.number, slip.line)) }
-  }
-
+  for correction in corrections { one_by_one.restore(correction.place_in(one_by_one)) }
   all_at_once.restore_all()
   expect one_by_one == sample() and all_at_once == sample()
   expect one_by_one.changes().is_empty() and charges.totals(one_by_one).to_pay() == 0

@@ -68,19 +68,3 @@ pub fn at(number: Int, line: Line) -> Place { Place { year: number - 2021, line 
 
 // Makes each run of spaces or line ends one space, and drops those at the ends.
 pub fn squeeze(text: Str) -> Text { text.words().list().join(" ") }
-
-// A correction to the sample, for tests to generate.
-pub data Slip { number: SampleYear, line: Line, cents: Cents }
-pub type SampleYear = Int where 2021 <= it <= 2025
-pub type Cents = Int where 0 <= it <= 9_000_000
-
-// A slip on a calculated line is left out, since no such line can be corrected.
-pub fn sample_after(slips: [Slip]) -> Amendment {
-  var amended = sample()
-  for slip in slips {
-    amount = if slip.line.kind is :count { Money(slip.cents % 5) } else { Money.units(slip.cents) }
-    if slip.line.is_entry() { amended.correct(at(slip.number, slip.line), amount) }
-  }
-
-  amended
-}

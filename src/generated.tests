@@ -2,13 +2,15 @@
 // are, and which are turned into the program's own types here.
 import time { Date }
 import ./amendment { Amendment }
-import ./fixtures { Cents, amendment_of }
+import ./fixtures { amendment_of }
 import ./interest { InterestRate, Rates }
 import ./lines { Line }
 import ./money { Money, Percent, Rounding }
 import ./returns { Place, Returns, Year, YearNumber }
 import ./rules { Abatement, Band, EarnerCredit, FamilyCredit, Rules }
 import ./sheet
+
+pub type Cents = Int where 0 <= it <= 9_000_000
 
 // A rate, in hundredths of a percent.
 pub type Hundredths = Int where 0 <= it <= 10_000
@@ -111,21 +113,24 @@ fn to_percent(rate: Hundredths) -> Percent { money.Rate.units(rate) }
 // Its numbers choose among the case's years and the entries, so that none is wasted.
 pub data DrawnCorrection { year: u8, entry: u8, cents: Cents }
 
-fn DrawnCorrection.apply(self, edit corrected: Amendment) -> Place {
+pub fn DrawnCorrection.place_in(self, amended: Amendment) -> Place {
   entries = Line.all.filter(line => line.is_entry())
-  line = entries[Int(@entry) % entries.size]
-  place = Place { year: Int(@year) % corrected.year_count(), line }
-  corrected.correct(
-    place,
-    if line.kind is :count { Money(@cents % 5) } else { Money.units(@cents) },
-  )
-  place
+  Place { year: Int(@year) % amended.year_count(), line: entries[Int(@entry) % entries.size] }
+}
+
+fn DrawnCorrection.apply(self, edit amended: Amendment) {
+  place = @place_in(amended)
+  amount = if place.line.kind is :count { Money(@cents % 5) } else { Money.units(@cents) }
+  amended.correct(place, amount)
+}
+
+pub fn with_corrections(take amended: Amendment, corrections: [DrawnCorrection]) -> Amendment {
+  for correction in corrections { correction.apply(edit amended) }
+  amended
 }
 
 pub fn DrawnCase.amended(self, corrections: [DrawnCorrection]) -> Amendment {
-  var corrected = amendment_of(@filed())
-  for correction in corrections { _ = correction.apply(edit corrected) }
-  corrected
+  with_corrections(amendment_of(@filed()), corrections)
 }
 
 // Days are counted from the first rate's date.
@@ -177,7 +182,8 @@ pub fn DrawnAmendment.amended(self) -> Amendment {
   filed = Returns(plain.opening.get(:loss_carried), plain.opening.get(:rental_loss_carried), years)
   var corrected = Amendment(filed, to_rates(@rates), drawn_date(@date))
   for (correction, presses_p) in @corrections {
-    place = correction.apply(edit corrected)
+    correction.apply(edit corrected)
+    place = correction.place_in(corrected)
     if presses_p and corrected.has_changed(place) { corrected.toggle_careless(place) }
   }
 

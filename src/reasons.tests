@@ -1,6 +1,6 @@
 import ./charges
-import ./fixtures { Slip, at, sample, sample_after }
-import ./generated { DrawnCase, DrawnCorrection }
+import ./fixtures { at, sample }
+import ./generated { DrawnCase, DrawnCorrection, with_corrections }
 
 test "a chain runs from the correction, through the carried loss, to a later year's tax" {
   var amended = sample()
@@ -40,8 +40,10 @@ test "inputs that matter only together are both causes" {
   expect causes(amended, at(2022, :earner_abated)) == [at(2022, :earner_full)]
 }
 
-test "every chain starts at a correction, and has only changed lines" (slips: List<Slip>) {
-  amended = sample_after(slips)
+test "every chain starts at a correction, and has only changed lines" (
+  corrections: List<DrawnCorrection>,
+) {
+  amended = with_corrections(sample(), corrections)
   for place in amended.changes() {
     steps = chain(amended, place)
     expect steps[0].line.is_entry() and steps.last() == place

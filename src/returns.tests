@@ -1,5 +1,5 @@
-import ./fixtures { Cents, returns_of }
-import ./generated { DrawnYear }
+import ./fixtures { returns_of }
+import ./generated { Cents, DrawnYear }
 import ./model { model_balance }
 
 fn Returns.each_year(self, line: Line) -> List<Money> { @years.map(year => year.sheet.get(line)) }

@@ -1,8 +1,5 @@
-import ./fixtures {
-  Slip, amendment_of, at, day, interest_sample, sample, sample_after, sheet_of, squeeze,
-  usual_rules,
-}
-import ./generated { DrawnAmendment, DrawnCase, DrawnCorrection, drawn_date }
+import ./fixtures { amendment_of, at, day, interest_sample, sample, sheet_of, squeeze, usual_rules }
+import ./generated { DrawnAmendment, DrawnCase, DrawnCorrection, drawn_date, with_corrections }
 import ./model { model_charges, model_daily_rates, model_needs, model_text }
 import ./returns { Returns, Year }
 import ./rules { Abatement, Band, FamilyCredit, Rules }
@@ -185,8 +182,8 @@ test "a name or a reason can't add a line of its own" {
   expect not page.contains("\n[9] b") and not page.contains("Mere\n") and not page.has('\x1b')
 }
 
-test "every difference is in the statement, with a reason" (slips: List<Slip>) {
-  amended = sample_after(slips)
+test "every difference is in the statement, with a reason" (corrections: List<DrawnCorrection>) {
+  amended = with_corrections(sample(), corrections)
   page = write("Mere", amended)
   var count = 0
   for year in 0..5 {

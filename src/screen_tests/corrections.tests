@@ -1,5 +1,6 @@
 // The box in which she corrects an entry, and the notice that follows.
-import ../fixtures { Cents, amendment_of, at, returns_of, sample }
+import ../fixtures { amendment_of, at, returns_of, sample }
+import ../generated { Cents }
 import ../keyboard { backspace, escape }
 import ../lines { Line }
 import ../model { model_text }
