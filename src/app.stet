@@ -1,4 +1,6 @@
 // The state of the form, and what the officer can do to it. It knows nothing about the screen.
+part questions
+
 import time { Date }
 import ./amendment { Amendment }
 import ./charges
@@ -32,11 +34,6 @@ pub type Mode =
   | reading_statement(Page)
   | confirming_restore(Place)
   | confirming_restore_all
-
-pub type QuitKey = q | ctrl_c
-
-// This isn't a Mode, since the question opens over any of those and leaves it as it is.
-pub type Exit = staying | asking(QuitKey) | quitting(QuitKey)
 
 pub type App {
   pub readonly taxpayer: Text,
@@ -172,29 +169,6 @@ pub fn App.apply(edit self, draft: Draft) {
   @lead_to_new_schedules(before)
 }
 
-pub fn App.ask_to_restore(edit self) {
-  place = @entry_at_cursor() else return
-  if @amendment.has_changed(place) {
-    @mode = :confirming_restore(place)
-  } else {
-    @notice = as_filed_notice(place.line)
-  }
-}
-
-pub fn App.restore(edit self, place: Place) {
-  before = @amendment
-  @amendment.restore(place)
-  @notice = as_filed_notice(place.line)
-  @lead_to_new_schedules(before)
-}
-
-fn as_filed_notice(line: Line) -> Text { "{line.title} is as it was filed." }
-
-pub fn App.restore_all(edit self) {
-  @amendment.restore_all()
-  @notice = "Every entry is as it was filed."
-}
-
 pub fn App.toggle_careless(edit self) {
   claim @amendment.revised == old @amendment.revised
 
@@ -268,18 +242,6 @@ pub fn App.mark_not_saved(edit self, reason: Str) {
 pub fn App.clear_notice(edit self) {
   @notice.clear()
   @is_notice_a_failure = false
-}
-
-// The figures that stand if she quits now.
-pub spec fn App.figures_on_record(self) -> Returns {
-  if @saved is some(saved) { saved.revised } else { @amendment.filed }
-}
-
-// A new date counts only while there are corrections, since otherwise nothing is owed at any date.
-pub fn App.has_unsaved_changes(self) -> Bool {
-  saved = @saved else return @amendment.has_corrections()
-  if @amendment.has_corrections() { return saved.value != @amendment }
-  saved.revised != @amendment.revised
 }
 
 // Names the schedules that have just opened, and moves to this year's first entry in them.

@@ -1,7 +1,7 @@
 // The boxes that open over the form.
 import extra/term_ui as ui
 import extra/tui { Style }
-import ./app { App, DateDraft, Draft, QuitKey }
+import ./app { App, DateDraft, Draft, QuitKey, QuitWarning }
 import ./returns { Place }
 
 pub fn correction(edit app: App, take draft: Draft) {
@@ -51,26 +51,23 @@ pub fn confirm_restore(edit app: App, place: Place) {
   consequence =
     "{app.amendment.name(place)} goes back to what was filed, and loses any reason or mark."
   is_yes = ask("Restore this entry?", consequence) else return
-  app.mode = :browsing
-  if is_yes { app.restore(place) }
+  app.answer_restore(place, is_yes)
 }
 
 pub fn confirm_restore_all(edit app: App) {
-  is_yes =
-    ask("Restore every entry?", "All the corrections and their reasons are dropped.") else return
-  app.mode = :browsing
-  if is_yes { app.restore_all() }
+  consequence = "All the corrections and their reasons are dropped."
+  is_yes = ask("Restore every entry?", consequence) else return
+  app.answer_restore_all(is_yes)
 }
 
-pub fn confirm_quit(edit app: App, key: QuitKey) {
-  consequence = if app.amendment.has_corrections() {
-    "These corrections aren't in a saved statement yet."
-  } else {
-    "The last saved statement is out of date."
+pub fn confirm_quit(edit app: App, key: QuitKey, warning: QuitWarning) {
+  consequence = match warning {
+    :unsaved_corrections => "These corrections aren't in a saved statement yet."
+    :outdated_statement => "The last saved statement is out of date."
   }
 
   is_yes = ask("Quit without saving?", consequence) else return
-  app.exit = if is_yes { :quitting(key) } else { :staying }
+  app.answer_quit(key, is_yes)
 }
 
 // Returns none until she answers.

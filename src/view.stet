@@ -1,7 +1,7 @@
 // What the screen shows, and what each key does.
 import extra/term_ui as ui
 import extra/tui { Style }
-import ./app { App, DateDraft, Page, QuitKey }
+import ./app { App, DateDraft, Page }
 import ./charges { Totals }
 import ./dialogs
 import ./form
@@ -30,7 +30,7 @@ pub fn show(edit app: App, save: fn(edit App)) {
   // Ctrl-C works everywhere. If it were passed on, the library would quit without asking.
   ui.intercept_keys(event => {
     if event is not :key(:char('c'), :ctrl) { return false }
-    ask_or_quit(edit app, :ctrl_c)
+    app.ask_or_quit(:ctrl_c)
     true
   })
 
@@ -63,18 +63,8 @@ pub fn show(edit app: App, save: fn(edit App)) {
   }
 
   // What's under the question is still drawn, so that it keeps its focus, cursor and scrolling.
-  if app.exit is :asking(key) { dialogs.confirm_quit(edit app, key) }
+  if app.exit is :asking(key, warning) { dialogs.confirm_quit(edit app, key, warning) }
   if app.exit is :quitting(_) { ui.quit() }
-}
-
-fn ask_or_quit(edit app: App, key: QuitKey) {
-  // One key never leaves other figures on record than those on the form.
-  claim if old app.exit is :staying and app.exit is :quitting(_) {
-    app.figures_on_record() == app.amendment.revised
-  }
-
-  must_ask = app.exit is :staying and app.has_unsaved_changes()
-  app.exit = if must_ask { :asking(key) } else { :quitting(key) }
 }
 
 fn footer(app: App, keys: Str) {
@@ -125,7 +115,7 @@ fn form_keys(edit app: App) {
   if ui.is_pressed(:char('w')) { app.read_chain() }
   if ui.is_pressed(:char('s')) { app.read_statement() }
   if ui.is_pressed(:char('?')) { app.mode = :reading(Page("Keys", help)) }
-  if ui.is_pressed(:char('q')) { ask_or_quit(edit app, :q) }
+  if ui.is_pressed(:char('q')) { app.ask_or_quit(:q) }
 }
 
 fn reader_keys(edit app: App) {
