@@ -22,7 +22,7 @@ pub data DateDraft { text: Text = "", problem: Text = "" }
 // The lines are shared, since the state is copied for each key.
 pub data Page { title: Text, lines: Frozen<List<Text>> }
 
-pub fn Page.new(title: Str, text: Str) -> Page {
+fn Page.new(title: Str, text: Str) -> Page {
   Page { title, lines: Frozen.of(text.trim().lines().map(line => Text(line))) }
 }
 
@@ -42,9 +42,10 @@ pub type App {
 
   // The line that she last chose. It's kept as she moves through years that don't show it.
   pub line: Line = :salary,
-  pub shows_all_schedules: Bool = false,
-  pub mode: Mode = :browsing,
-  pub exit: Exit = :staying,
+
+  pub readonly shows_all_schedules: Bool = false,
+  pub readonly mode: Mode = :browsing,
+  pub readonly exit: Exit = :staying,
 
   // What her last action did.
   pub readonly notice: Text = "",
@@ -92,6 +93,8 @@ fn App.shows(self, place: Place) -> Bool {
   @shows_all_schedules or @amendment.needs(place.year, place.line.schedule)
 }
 
+pub fn App.toggle_all_schedules(edit self) { @shows_all_schedules = not @shows_all_schedules }
+
 // Someone with a child may have received family credit, though none is due and its entry is hidden.
 pub fn App.could_miss_family_credit(self) -> Bool {
   year = @amendment.revised.years[@year]
@@ -137,6 +140,9 @@ fn App.go_to(edit self, place: Place) {
   @line = place.line
 }
 
+// Leaves a page, or closes a box and drops what she typed in it.
+pub fn App.back_to_form(edit self) { @mode = :browsing }
+
 // Returns the entry under the cursor, or tells her that it isn't one.
 fn App.entry_at_cursor(edit self) -> Place? {
   place = @cursor()
@@ -154,8 +160,10 @@ pub fn App.start_correction(edit self, first_keys: Str) {
   @mode = :correcting(Draft { place, figure: first_keys, note: @amendment.note(place) })
 }
 
+pub fn App.update_correction(edit self, take draft: Draft) { @mode = :correcting(draft) }
+
 // A figure that's refused stays in its box, to be mended.
-pub fn App.apply(edit self, draft: Draft) {
+pub fn App.apply_correction(edit self, draft: Draft) {
   place = draft.place
   figure = typed.read_figure(draft.figure, place.line, @amendment.revised.get(place)) catch e {
     @mode = :correcting(Draft { ..draft, problem: e.message })
@@ -194,8 +202,12 @@ pub fn App.toggle_careless(edit self) {
   }
 }
 
+pub fn App.start_date_change(edit self) { @mode = :changing_date(DateDraft {}) }
+
+pub fn App.update_date_change(edit self, take draft: DateDraft) { @mode = :changing_date(draft) }
+
 // A date that's refused stays in its box, to be mended. A blank keeps the one that it has.
-pub fn App.apply_date(edit self, draft: DateDraft) {
+pub fn App.apply_date_change(edit self, draft: DateDraft) {
   claim @amendment.revised == old @amendment.revised
 
   text = draft.text.trim()
@@ -222,6 +234,8 @@ pub fn App.read_chain(edit self) {
   steps = statement.steps(@amendment, reasons.chain(@amendment, place))
   @mode = :reading(Page("Why it changed: {@amendment.name(place)}", steps))
 }
+
+pub fn App.read_help(edit self, help: Str) { @mode = :reading(Page("Keys", help)) }
 
 pub fn App.statement_text(self) -> Text { statement.write(@taxpayer, @amendment) }
 

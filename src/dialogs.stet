@@ -16,9 +16,9 @@ pub fn correction(edit app: App, take draft: Draft) {
     ui.label(draft.problem, style: Style { color: :red, bold: true })
     ui.label("enter apply  tab next field  esc cancel", style: Style { dim: true })
 
-    app.mode = :correcting(draft)
-    if is_figure_entered or is_note_entered { app.apply(draft) }
-    if ui.is_pressed(:escape) { app.mode = :browsing }
+    app.update_correction(draft)
+    if is_figure_entered or is_note_entered { app.apply_correction(draft) }
+    if ui.is_pressed(:escape) { app.back_to_form() }
   })
 }
 
@@ -30,9 +30,9 @@ pub fn date(edit app: App, take draft: DateDraft) {
     ui.label(draft.problem, style: Style { color: :red, bold: true })
     ui.label("enter apply  esc cancel", style: Style { dim: true })
 
-    app.mode = :changing_date(draft)
-    if is_entered { app.apply_date(draft) }
-    if ui.is_pressed(:escape) { app.mode = :browsing }
+    app.update_date_change(draft)
+    if is_entered { app.apply_date_change(draft) }
+    if ui.is_pressed(:escape) { app.back_to_form() }
   })
 }
 

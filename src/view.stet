@@ -1,7 +1,7 @@
-// What the screen shows, and what each key does.
+// What the screen shows, and which of App's actions each key calls.
 import extra/term_ui as ui
 import extra/tui { Style }
-import ./app { App, DateDraft, Page }
+import ./app { App }
 import ./charges { Totals }
 import ./dialogs
 import ./form
@@ -108,16 +108,16 @@ fn form_keys(edit app: App) {
   }
 
   if ui.is_pressed(:char('r')) { app.ask_to_restore() }
-  if ui.is_pressed(:char('R')) { app.mode = :confirming_restore_all }
+  if ui.is_pressed(:char('R')) { app.ask_to_restore_all() }
   if ui.is_pressed(:char('p')) { app.toggle_careless() }
-  if ui.is_pressed(:char('d')) { app.mode = :changing_date(DateDraft {}) }
-  if ui.is_pressed(:char('a')) { app.shows_all_schedules = not app.shows_all_schedules }
+  if ui.is_pressed(:char('d')) { app.start_date_change() }
+  if ui.is_pressed(:char('a')) { app.toggle_all_schedules() }
   if ui.is_pressed(:char('w')) { app.read_chain() }
   if ui.is_pressed(:char('s')) { app.read_statement() }
-  if ui.is_pressed(:char('?')) { app.mode = :reading(Page("Keys", help)) }
+  if ui.is_pressed(:char('?')) { app.read_help(help) }
   if ui.is_pressed(:char('q')) { app.ask_or_quit(:q) }
 }
 
 fn reader_keys(edit app: App) {
-  if ui.is_pressed(:escape) or ui.is_pressed(:char('q')) { app.mode = :browsing }
+  if ui.is_pressed(:escape) or ui.is_pressed(:char('q')) { app.back_to_form() }
 }

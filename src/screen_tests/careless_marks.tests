@@ -130,7 +130,7 @@ test "p warns of just the new marks that don't raise the model's penalties" (
   drawn: DrawnAmendment,
 ) {
   var app = App("Mere", drawn.amended())
-  app.shows_all_schedules = true
+  app.toggle_all_schedules()
   for place in app.amendment.changes().filter(place => place.line.is_entry()) {
     before = model_charges(drawn, app.amendment).sum(year => year.penalty)
     app.year = place.year

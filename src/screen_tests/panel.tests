@@ -107,7 +107,8 @@ fn expect_whole_panels(amended: Amendment, size: (Int, Int)) {
   for place in amended.changes() {
     if place.year != counter.app.year or place.line.is_entry() { continue }
     counter.app.line = place.line
-    counter.app.shows_all_schedules = not model_shows(amended, place)
+    is_hidden = not model_shows(amended, place)
+    if counter.app.shows_all_schedules != is_hidden { counter.app.toggle_all_schedules() }
     screen = counter.press("")
     panel = panel_of(screen)
     expect not panel.contains("…") and screen.contains(amended.figure_texts(place).join(" "))
