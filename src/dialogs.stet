@@ -76,11 +76,12 @@ fn ask(question: Str, consequence: Str) -> Bool? {
   ui.dialog(question, question, width: :fixed(58), gap: 1, () => {
     ui.text(consequence)
     ui.label("y yes  n no", style: Style { dim: true })
-    if ui.is_pressed(:char('y')) { answer = true }
-    if ui.is_pressed(:escape) { answer = false }
 
-    // She may be typing words, and mustn't answer yes with a later y. Alt counts too, since Esc and
-    // a quick second key arrive that way.
+    // A key goes only to the first handler that takes it, so the one below never sees a plain y.
+    if ui.is_pressed(:char('y')) { answer = true }
+
+    // Any other character is a no, since she may be typing words and mustn't answer yes with a
+    // later y. Alt counts too, since Esc and a quick second key arrive that way.
     ui.on_event(event => {
       is_no = event is :key(:char(_) | :escape, mods) and not mods.has_ctrl
       if is_no { answer = false }

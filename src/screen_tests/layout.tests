@@ -53,7 +53,9 @@ test "no keys, on any screen, crash the form or change what was filed" (
   var counter = Counter(start, (columns, rows % 50))
   _ = counter.press("")
   for choice in choices.first_items(40) {
-    events = counter.session.active_events()
+    // A question takes Esc by `on_event`, whose keys aren't listed.
+    var events = counter.session.active_events()
+    events.push_unique(:key(:escape, :plain))
 
     // A text input's own events never include a digit.
     if choice >= 230 {
