@@ -151,27 +151,6 @@ pub fn Amendment.has_changed(self, place: Place) -> Bool {
 
 pub fn Amendment.has_corrections(self) -> Bool { @revised != @filed }
 
-pub fn Amendment.name(self, place: Place) -> Text {
-  "{place.line.title}, {@year_number(place.year)}"
-}
-
-// Says how a changed line has moved. Its year is named if it isn't the one that's being read.
-pub fn Amendment.describe_change(self, place: Place, year_in_view: Size) -> Text {
-  change = @difference(place)
-  year = if place.year == year_in_view { "" } else { " from {@year_number(place.year)}" }
-  direction = if change > 0 { "rose" } else { "fell" }
-  "{place.line.title}{year} {direction} by {place.line.format(change.abs())}"
-}
-
-// Returns the filed figure, the revised one and the change, which is blank if there's none.
-pub fn Amendment.figure_texts(self, place: Place) -> List<Text> {
-  line = place.line
-  change = @difference(place)
-  sign = if change > 0 { "+" } else { "" }
-  change_text = if change == 0 { "" } else { sign + line.format(change) }
-  [line.format(@filed.get(place)), line.format(@revised.get(place)), change_text]
-}
-
 // Returns every line that has changed, in the order in which they're worked out.
 pub fn Amendment.changes(self) -> List<Place> {
   claim every place: Place {

@@ -10,6 +10,7 @@ import ./reasons
 import ./returns { Place, Returns }
 import ./statement
 import ./typed
+import ./wording
 
 // With more years than this, a notice could push the form off the screen.
 const max_years_named = 5
@@ -232,7 +233,7 @@ pub fn App.read_chain(edit self) {
   }
 
   steps = statement.steps(@amendment, reasons.chain(@amendment, place))
-  @mode = :reading(Page("Why it changed: {@amendment.name(place)}", steps))
+  @mode = :reading(Page("Why it changed: {wording.name(@amendment, place)}", steps))
 }
 
 pub fn App.read_help(edit self, help: Str) { @mode = :reading(Page("Keys", help)) }

@@ -3,12 +3,13 @@ import extra/term_ui as ui
 import extra/tui { Style }
 import ./app { App, DateDraft, Draft, QuitKey, QuitWarning }
 import ./returns { Place }
+import ./wording
 
 pub fn correction(edit app: App, take draft: Draft) {
   place = draft.place
-  ui.dialog("correction", app.amendment.name(place), width: :fixed(66), () => {
-    figures = app.amendment.figure_texts(place)
-    ui.label("Filed {figures[0]}, now {figures[1]}")
+  ui.dialog("correction", wording.name(app.amendment, place), width: :fixed(66), () => {
+    figures = wording.figure_texts(app.amendment, place)
+    ui.label("Filed {figures.filed}, now {figures.revised}")
     ui.label("")
     is_figure_entered =
       field("Figure", edit draft.figure, "the right one, or +50 to add what was left off")
@@ -48,8 +49,7 @@ fn field(title: Str, edit value: Text, placeholder: Str) -> Bool {
 }
 
 pub fn confirm_restore(edit app: App, place: Place) {
-  consequence =
-    "{app.amendment.name(place)} goes back to what was filed, and loses any reason or mark."
+  consequence = "{wording.name(app.amendment, place)} goes back to what was filed, and loses any reason or mark."
   is_yes = ask("Restore this entry?", consequence) else return
   app.answer_restore(place, is_yes)
 }

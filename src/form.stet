@@ -7,6 +7,7 @@ import ./charges { Totals }
 import ./lines { Line, Schedule }
 import ./money
 import ./returns { Place }
+import ./wording { FigureTexts }
 
 const min_figure_width = 11
 const careless_mark = "!"
@@ -82,7 +83,7 @@ pub fn line_table(edit app: App) {
   ui.row(style: Style { dim: true }, () => {
     cells(
       " Year to 31 March {app.amendment.year_number(app.year)}",
-      ["Filed", "Revised", "Change"],
+      FigureTexts { filed: "Filed", revised: "Revised", change: "Change" },
       width,
     )
     ui.label(" ")
@@ -122,24 +123,25 @@ fn line_row(amended: Amendment, place: Place, is_selected: Bool, width: Size) {
   }
 
   ui.row(style: Style { color: change_color(is_changed), reverse: is_selected }, () => {
-    cells(title, amended.figure_texts(place), width)
+    cells(title, wording.figure_texts(amended, place), width)
   })
 }
 
-fn cells(title: Str, figures: [Text], width: Size) {
+fn cells(title: Str, figures: FigureTexts, width: Size) {
   ui.label(title, width: :fill)
-  for figure in figures {
+  for figure in in_columns(figures) {
     ui.label("{figure} ", align: :right, width: :fixed(width + 2))
   }
 }
+
+fn in_columns(figures: FigureTexts) -> [Str; 3] { [figures.filed, figures.revised, figures.change] }
 
 // The columns grow to fit, since a figure that's cut short would be misread.
 fn figure_width(app: App) -> Size {
   var width: Size = min_figure_width
   for line in Line.all {
-    for text in app.amendment.figure_texts(Place { year: app.year, line }) {
-      width = max(width, text.size)
-    }
+    figures = wording.figure_texts(app.amendment, Place { year: app.year, line })
+    for figure in in_columns(figures) { width = max(width, figure.size) }
   }
 
   width

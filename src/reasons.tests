@@ -1,6 +1,7 @@
 import ./charges
 import ./fixtures { at, sample }
 import ./generated { DrawnCase, DrawnCorrection, with_corrections }
+import ./wording { FigureTexts }
 
 test "a chain runs from the correction, through the carried loss, to a later year's tax" {
   var amended = sample()
@@ -31,10 +32,12 @@ test "inputs that matter only together are both causes" {
   amended.correct(at(2022, :salary), 20_000)
   amended.correct(at(2022, :donations), 500)
   expect charges.totals(amended).outcome() == "$2,056.39 more to pay"
-  expect amended.figure_texts(at(2022, :donations_allowed)) == ["0.00", "500.00", "+500.00"]
+  expect wording.figure_texts(amended, at(2022, :donations_allowed))
+    == FigureTexts { filed: "0.00", revised: "500.00", change: "+500.00" }
   expect causes(amended, at(2022, :donations_allowed))
     == [at(2022, :donations), at(2022, :taxable_income)]
-  expect amended.figure_texts(at(2022, :earner_credit)) == ["0.00", "520.00", "+520.00"]
+  expect wording.figure_texts(amended, at(2022, :earner_credit))
+    == FigureTexts { filed: "0.00", revised: "520.00", change: "+520.00" }
   expect causes(amended, at(2022, :earner_credit))
     == [at(2022, :earner_abated), at(2022, :income_tax)]
   expect causes(amended, at(2022, :earner_abated)) == [at(2022, :earner_full)]

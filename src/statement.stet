@@ -25,7 +25,7 @@ pub fn write(taxpayer: Str, amended: Amendment) -> Text {
   if amended.rates is not none { page += "\n" + charge_table(amended, yearly) }
   page += "\n{charges.add_up(yearly).outcome()}. A negative balance is a refund.\n"
   for place in summary.losses_left(amended) {
-    page += "{amended.name(place)}: {movement(amended, place)}\n"
+    page += "{wording.name(amended, place)}: {movement(amended, place)}\n"
   }
 
   changes = amended.changes()
@@ -100,7 +100,7 @@ fn charge_row(title: Str, owed: Totals) -> List<Text> {
 }
 
 fn corrected_entry(amended: Amendment, place: Place, number: Int) -> Text {
-  row = "[{number}] {amended.name(place)}: {movement(amended, place)}"
+  row = "[{number}] {wording.name(amended, place)}: {movement(amended, place)}"
   if not amended.careless.has(place) { return "{row}\n" }
   marked = "{row}, careless"
   if marked.char_count() <= page_width { "{marked}\n" } else { "{row},\n    careless\n" }
@@ -118,8 +118,8 @@ fn year_heading(amended: Amendment, year: Size) -> Text {
 fn heading(title: Str) -> Text { "\n{title}\n{"=".repeat(title.size)}\n" }
 
 fn movement(amended: Amendment, place: Place) -> Text {
-  figures = amended.figure_texts(place)
-  "{figures[0]} → {figures[1]} ({figures[2]})"
+  figures = wording.figure_texts(amended, place)
+  "{figures.filed} → {figures.revised} ({figures.change})"
 }
 
 fn correction(amended: Amendment, place: Place) -> Text {
@@ -133,7 +133,7 @@ fn calculation(amended: Amendment, place: Place, numbers: Map<Place, Int>) -> Te
     number = numbers.get(cause) else panic("a cause comes before its effect")
     text += item(
       if index == 0 { "Because" } else { "and" },
-      "[{number}] {amended.describe_change(cause, place.year)}",
+      "[{number}] {wording.describe_change(amended, cause, place.year)}",
     )
   }
 

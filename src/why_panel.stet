@@ -17,7 +17,7 @@ const max_corrections_named = 3
 
 pub fn show(app: App, height: ui.Length) {
   place = app.cursor()
-  ui.panel(app.amendment.name(place), width: :fill, height: height, () => ui.row(() => {
+  ui.panel(wording.name(app.amendment, place), width: :fill, height: height, () => ui.row(() => {
     // This empty column holds the panel open to its least height.
     ui.column(width: :fixed(0), height: :fixed(min_rows), () => {})
     ui.column(width: :fill, () => {
@@ -66,9 +66,13 @@ fn calculation(amended: Amendment, place: Place) {
   if not amended.has_changed(place) { return }
 
   causes = reasons.causes(amended, place)
-  item("Because", causes.map(cause => amended.describe_change(cause, place.year)).join("; "))
+  item(
+    "Because",
+    causes.map(cause => wording.describe_change(amended, cause, place.year)).join("; "),
+  )
   corrections = reasons.chain(amended, place).filter(step => step.line.is_entry())
-  var names = corrections.first_items(max_corrections_named).map(step => amended.name(step))
+  var names =
+    corrections.first_items(max_corrections_named).map(step => wording.name(amended, step))
   others = corrections.size - names.size
   if others > 0 { names.push("and {others.with_commas()} more, which w lists") }
   item("From", names.join("; "))

@@ -1,10 +1,37 @@
-// Puts a line's formula into words, and shows its working with one version's figures.
+// Puts a line into words: its name, its figures, how it changed, its rule and its working.
+import ./amendment { Amendment }
 import ./formulas { Formula, formula_for }
 import ./lines { Line }
 import ./money { Money, format, format_percent }
 import ./returns { Place, Returns }
 import ./rules { Band, income_in_band }
 import ./sheet { Sheet }
+
+pub fn name(amended: Amendment, place: Place) -> Text {
+  "{place.line.title}, {amended.year_number(place.year)}"
+}
+
+// `change` is blank if there's none.
+pub data FigureTexts { filed: Text, revised: Text, change: Text }
+
+pub fn figure_texts(amended: Amendment, place: Place) -> FigureTexts {
+  line = place.line
+  change = amended.difference(place)
+  sign = if change > 0 { "+" } else { "" }
+  FigureTexts {
+    filed: line.format(amended.filed.get(place)),
+    revised: line.format(amended.revised.get(place)),
+    change: if change == 0 { "" } else { sign + line.format(change) },
+  }
+}
+
+// Says how a changed line has moved. Its year is named if it isn't the one that's being read.
+pub fn describe_change(amended: Amendment, place: Place, year_in_view: Size) -> Text {
+  change = amended.difference(place)
+  year = if place.year == year_in_view { "" } else { " from {amended.year_number(place.year)}" }
+  direction = if change > 0 { "rose" } else { "fell" }
+  "{place.line.title}{year} {direction} by {place.line.format(change.abs())}"
+}
 
 pub fn rule(run: Returns, place: Place) -> Text {
   year = run.years[place.year]

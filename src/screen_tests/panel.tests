@@ -69,13 +69,14 @@ test "the panel has each changed line's own rule, workings, causes and correctio
   for place in amended.changes() {
     screen = counter.press("n")
     if place.line.is_entry() { continue }
-    causes = reasons.causes(amended, place).map(cause => amended.describe_change(cause, place.year))
+    causes = reasons.causes(amended, place)
+      .map(cause => wording.describe_change(amended, cause, place.year))
     entries = reasons.chain(amended, place).filter(step => step.line.is_entry())
     expect screen.contains("Rule {wording.rule(amended.filed, place)} │")
     expect screen.contains("Filed {wording.working(amended.filed, place)} │")
     expect screen.contains("Revised {wording.working(amended.revised, place)} │")
     expect screen.contains("Because {causes.join("; ")} │")
-    expect screen.contains("From {entries.map(entry => amended.name(entry)).join("; ")} │")
+    expect screen.contains("From {entries.map(entry => wording.name(amended, entry)).join("; ")} │")
   }
 }
 
@@ -111,12 +112,14 @@ fn expect_whole_panels(amended: Amendment, size: (Int, Int)) {
     if counter.app.shows_all_schedules != is_hidden { counter.app.toggle_all_schedules() }
     screen = counter.press("")
     panel = panel_of(screen)
-    expect not panel.contains("…") and screen.contains(amended.figure_texts(place).join(" "))
+    figures = wording.figure_texts(amended, place)
+    expect screen.contains("{figures.filed} {figures.revised} {figures.change}")
+    expect not panel.contains("…")
     expect has_all_of(panel, wording.rule(amended.filed, place))
     expect has_all_of(panel, wording.working(amended.filed, place))
     expect has_all_of(panel, wording.working(amended.revised, place))
     for cause in reasons.causes(amended, place) {
-      expect has_all_of(panel, amended.describe_change(cause, place.year))
+      expect has_all_of(panel, wording.describe_change(amended, cause, place.year))
     }
   }
 }
