@@ -5,6 +5,7 @@ import ./interest { InterestRate, Rates }
 import ./lines { Line, Schedule }
 import ./money { Amount, Money }
 import ./returns { Place, Returns, Year, only_enters, same_rules }
+import ./rules { Rules }
 
 const max_likely_years_late = 10
 
@@ -55,6 +56,9 @@ pub fn Amendment.new(take filed: Returns, take rates: Rates?, date: Date) -> Ame
 pub fn Amendment.year_count(self) -> Size { @filed.years.size }
 
 pub fn Amendment.year_number(self, year: Size) -> Int { @filed.years[year].number }
+
+// The filed and the revised returns always have the same rules.
+pub fn Amendment.rules(self, year: Size) -> read Rules { @filed.years[year].rules }
 
 // An entry that's back at its filed figure is no longer a correction, so it has no note or mark.
 pub fn Amendment.correct(edit self, place: Place, amount: Amount, note: Str = "") {
@@ -138,6 +142,10 @@ pub fn Amendment.difference(self, place: Place) -> Money {
       - @filed.years[place.year].sheet.get(place.line).units
 
   @revised.get(place) - @filed.get(place)
+}
+
+pub fn Amendment.balance_change(self, year: Size) -> Money {
+  @difference(Place { year, line: :balance })
 }
 
 pub fn Amendment.has_changed(self, place: Place) -> Bool {

@@ -135,13 +135,12 @@ fn charge_for(amended: Amendment, year: Size, careful_balance: Money) -> Charge 
   claim result.is_fair(balance_of(amended.revised, year))
   claim if result.change == 0 { result.interest == 0 }
 
-  balance = Place { year, line: :balance }
-  change = amended.difference(balance)
+  change = amended.balance_change(year)
   if amended.rates is none or change == 0 { return Charge { change, careful_balance } }
 
-  rounding = amended.filed.years[year].rules.tax_rounding
+  rounding = amended.rules(year).tax_rounding
   shortfall =
-    max(amended.revised.get(balance) - max(amended.filed.get(balance), careful_balance), 0)
+    max(amended.revised.balance(year) - max(amended.filed.balance(year), careful_balance), 0)
   Charge {
     change,
     interest: interest.accrued(change, overdue_periods(amended, year), rounding),
@@ -153,14 +152,14 @@ fn charge_for(amended: Amendment, year: Size, careful_balance: Money) -> Charge 
 
 pub fn overdue_periods(amended: Amendment, year: Size) -> List<Period> {
   rates = amended.rates else return []
-  change = amended.difference(Place { year, line: :balance })
+  change = amended.balance_change(year)
   interest.periods(change, rates, due(amended, year), amended.date)
 }
 
 pub fn due(amended: Amendment, year: Size) -> Date {
-  amended.filed.years[year].rules.due else panic("with rates, every year has a due date")
+  amended.rules(year).due else panic("with rates, every year has a due date")
 }
 
 pub fn penalty_percent(amended: Amendment, year: Size) -> Percent {
-  amended.filed.years[year].rules.penalty_percent else panic("with rates, every year has a penalty")
+  amended.rules(year).penalty_percent else panic("with rates, every year has a penalty")
 }

@@ -51,7 +51,7 @@ pub fn year_strip(app: App) {
 fn year_tab(amended: Amendment, year: Size) -> Text {
   has_careless = Line.all.any(line => amended.careless.has(Place { year, line }))
   number = "{if has_careless { careless_mark } else { "" }}{amended.year_number(year)}"
-  change = amended.difference(Place { year, line: :balance })
+  change = amended.balance_change(year)
   if change != 0 { return " {number} {money.format_change(change)} " }
   if Line.all.any(line => amended.has_changed(Place { year, line })) { return " {number}* " }
   " {number} "

@@ -51,6 +51,8 @@ pub fn Returns.get(self, place: Place) -> Money {
   @years[place.year].sheet.get(place.line)
 }
 
+pub fn Returns.balance(self, year: Size) -> Money { @get(Place { year, line: :balance }) }
+
 pub fn Returns.balances(self) -> List<Money> { @years.map(year => year.sheet.get(:balance)) }
 
 // An optional schedule is needed once any of its figures isn't 0, apart from a credit's workings.

@@ -153,7 +153,7 @@ fn interest_section(amended: Amendment, yearly: [Charge]) -> Text {
 
 fn interest_working(amended: Amendment, year: Size, charge: Charge) -> Text {
   size = money.format(charge.change.abs())
-  rounding = amended.filed.years[year].rules.tax_rounding
+  rounding = amended.rules(year).tax_rounding
   (fault, effect) = if charge.change > 0 {
     ("underpaid", "charged")
   } else {
@@ -190,18 +190,17 @@ fn penalty_section(amended: Amendment, yearly: [Charge]) -> Text {
 }
 
 fn penalty_working(amended: Amendment, year: Size, charge: Charge) -> Text {
-  balance = Place { year, line: :balance }
   shortfall = money.format(charge.shortfall)
   percent = money.format_percent(charges.penalty_percent(amended, year))
-  rounding = amended.filed.years[year].rules.tax_rounding
+  rounding = amended.rules(year).tax_rounding
 
   var text = "\n{amended.year_number(year)}: a shortfall of {shortfall}\n"
-  text += item("Filed", money.format(amended.filed.get(balance)))
+  text += item("Filed", money.format(amended.filed.balance(year)))
   text += item(
     "Careful",
     "{money.format(charge.careful_balance)}, with just the careless entries restored",
   )
-  text += item("Revised", money.format(amended.revised.get(balance)))
+  text += item("Revised", money.format(amended.revised.balance(year)))
   text += item("Rule", "Revised balance − the greater of the other two")
   text + item(
     "Penalty",

@@ -27,8 +27,8 @@ pub fn balances(amended: Amendment) -> List<BalanceRow> {
   for year in 0..amended.year_count() {
     invariant rows.size == year and every done in 0..year { is_row_for(rows[done], amended, done) }
 
-    filed = amended.filed.get(Place { year, line: :balance })
-    revised = amended.revised.get(Place { year, line: :balance })
+    filed = amended.filed.balance(year)
+    revised = amended.revised.balance(year)
     rows.push(BalanceRow(amended.year_number(year), filed, revised))
     all_filed += filed
     all_revised += revised
