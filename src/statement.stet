@@ -18,27 +18,21 @@ const page_width = 77
 const caption_width = 13
 
 pub fn write(taxpayer: Str, amended: Amendment) -> Text {
+  yearly = charges.by_year(amended)
+  charged = charge_texts(amended, yearly)
+
   var page = "AMENDMENT STATEMENT\nfor {printf.replace_control_chars(taxpayer)}\n"
   page += "as at {amended.date}\n\n"
-  page += balances(amended)
-  yearly = charges.by_year(amended)
-  if amended.rates is not none { page += "\n" + charge_table(amended, yearly) }
-  page += "\n{charges.add_up(yearly).outcome()}. A negative balance is a refund.\n"
-  for place in summary.losses_left(amended) {
-    page += "{wording.name(amended, place)}: {movement(amended, place)}\n"
-  }
+  page += balance_table(amended)
+  page += charged.summary
+  page += outcome(amended, charges.add_up(yearly))
 
   changes = amended.changes()
   if changes.is_empty() { return page + "\nEvery line is as it was filed.\n" }
 
-  page += heading("What was corrected")
-  for index, place in changes {
-    if place.line.is_entry() { page += corrected_entry(amended, place, index + 1) }
-  }
-
+  page += correction_list(amended, changes)
   page += steps(amended, changes)
-  if amended.rates is none { return page }
-  page + interest_section(amended, yearly) + penalty_section(amended, yearly)
+  page + charged.workings
 }
 
 // Explains these changes in turn.
@@ -55,16 +49,16 @@ pub fn steps(amended: Amendment, changes: [Place]) -> Text {
     numbers[place] = index + 1
     page += "\n[{index + 1}] {place.line.title}: {movement(amended, place)}\n"
     page += if place.line.is_entry() {
-      correction(amended, place)
+      explain_entry(amended, place)
     } else {
-      calculation(amended, place, numbers)
+      explain_calculation(amended, place, numbers)
     }
   }
 
   page
 }
 
-fn balances(amended: Amendment) -> Text {
+fn balance_table(amended: Amendment) -> Text {
   var rows: List<List<Text>> = [["Balance to pay", "Filed", "Revised", "Change"]]
   for row in summary.balances(amended) {
     title = if row.year_number is some(number) { "{number}" } else { "All years" }
@@ -77,6 +71,29 @@ fn balances(amended: Amendment) -> Text {
   }
 
   unicode.format_table(rows, [:left, :right, :right, :right])
+}
+
+// What interest and penalties add to a statement: a table near its top, and workings at its end.
+data ChargeTexts { summary: Text = "", workings: Text = "" }
+
+fn charge_texts(amended: Amendment, yearly: [Charge]) -> ChargeTexts {
+  if amended.rates is none { return ChargeTexts {} }
+
+  var interest_workings = "", penalty_workings = ""
+  for year, charge in yearly {
+    if charge.change != 0 { interest_workings += interest_working(amended, year, charge) }
+    if charge.shortfall > 0 { penalty_workings += penalty_working(amended, year, charge) }
+  }
+
+  ChargeTexts {
+    summary: "\n" + charge_table(amended, yearly),
+    workings: section("Interest", interest_workings) + section("Penalties", penalty_workings),
+  }
+}
+
+// A section with nothing in it is left out.
+fn section(title: Str, content: Str) -> Text {
+  if content.is_empty() { "" } else { heading(title) + content }
 }
 
 fn charge_table(amended: Amendment, yearly: [Charge]) -> Text {
@@ -99,11 +116,31 @@ fn charge_row(title: Str, owed: Totals) -> List<Text> {
   ]
 }
 
-fn corrected_entry(amended: Amendment, place: Place, number: Int) -> Text {
+// Says what there is to pay, and how the losses that are left for later returns have changed.
+fn outcome(amended: Amendment, owed: Totals) -> Text {
+  var text = "\n{owed.outcome()}. A negative balance is a refund.\n"
+  for place in summary.losses_left(amended) {
+    text += "{wording.name(amended, place)}: {movement(amended, place)}\n"
+  }
+
+  text
+}
+
+// Lists each corrected entry, with the number of its step.
+fn correction_list(amended: Amendment, changes: [Place]) -> Text {
+  var text = heading("What was corrected")
+  for index, place in changes {
+    if place.line.is_entry() { text += correction_row(amended, place, index + 1) }
+  }
+
+  text
+}
+
+fn correction_row(amended: Amendment, place: Place, number: Int) -> Text {
   row = "[{number}] {wording.name(amended, place)}: {movement(amended, place)}"
   if not amended.careless.has(place) { return "{row}\n" }
-  marked = "{row}, careless"
-  if marked.char_count() <= page_width { "{marked}\n" } else { "{row},\n    careless\n" }
+  with_mark = "{row}, careless"
+  if with_mark.char_count() <= page_width { "{with_mark}\n" } else { "{row},\n    careless\n" }
 }
 
 fn year_heading(amended: Amendment, year: Size) -> Text {
@@ -122,12 +159,12 @@ fn movement(amended: Amendment, place: Place) -> Text {
   "{figures.filed} → {figures.revised} ({figures.change})"
 }
 
-fn correction(amended: Amendment, place: Place) -> Text {
+fn explain_entry(amended: Amendment, place: Place) -> Text {
   note = printf.replace_control_chars(amended.note(place))
   item("Because", if note.is_empty() { "It was corrected" } else { "It was corrected: {note}" })
 }
 
-fn calculation(amended: Amendment, place: Place, numbers: Map<Place, Int>) -> Text {
+fn explain_calculation(amended: Amendment, place: Place, numbers: Map<Place, Int>) -> Text {
   var text = ""
   for index, cause in reasons.causes(amended, place) {
     number = numbers.get(cause) else panic("a cause comes before its effect")
@@ -140,15 +177,6 @@ fn calculation(amended: Amendment, place: Place, numbers: Map<Place, Int>) -> Te
   text += item("Rule", wording.rule(amended.revised, place))
   text += item("Filed", wording.working(amended.filed, place))
   text + item("Revised", wording.working(amended.revised, place))
-}
-
-fn interest_section(amended: Amendment, yearly: [Charge]) -> Text {
-  var text = ""
-  for year, charge in yearly {
-    if charge.change != 0 { text += interest_working(amended, year, charge) }
-  }
-
-  if text.is_empty() { text } else { heading("Interest") + text }
 }
 
 fn interest_working(amended: Amendment, year: Size, charge: Charge) -> Text {
@@ -178,15 +206,6 @@ fn interest_working(amended: Amendment, year: Size, charge: Charge) -> Text {
 fn period_text(period: Period) -> Text {
   dates = "{Date.from_day_number(period.first)} to {Date.from_day_number(period.last)}"
   "{dates}: {period.days().with_noun("day")} at {money.format_percent(period.percent)}"
-}
-
-fn penalty_section(amended: Amendment, yearly: [Charge]) -> Text {
-  var text = ""
-  for year, charge in yearly {
-    if charge.shortfall > 0 { text += penalty_working(amended, year, charge) }
-  }
-
-  if text.is_empty() { text } else { heading("Penalties") + text }
 }
 
 fn penalty_working(amended: Amendment, year: Size, charge: Charge) -> Text {
