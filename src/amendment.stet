@@ -208,10 +208,12 @@ pub fn Amendment.needs(self, year: Size, schedule: Schedule) -> Bool {
   @filed.needs(year, schedule) or @revised.needs(year, schedule)
 }
 
+// The filed return didn't need this schedule, so the form calls it NEW.
 pub fn Amendment.is_newly_needed(self, year: Size, schedule: Schedule) -> Bool {
   @revised.needs(year, schedule) and not @filed.needs(year, schedule)
 }
 
+// This schedule has come onto the form since that earlier state, as after her last correction.
 pub fn Amendment.has_opened(self, year: Size, schedule: Schedule, since: Amendment) -> Bool {
   @needs(year, schedule) and not since.needs(year, schedule)
 }

@@ -175,7 +175,8 @@ pub fn App.apply_correction(edit self, draft: Draft) {
   @amendment.correct(place, figure, draft.note.trim())
   @mode = :browsing
   @notice = "{place.line.title} is now {place.line.format(figure)}."
-  @lead_to_new_schedules(before)
+  @announce_opened_schedules(before)
+  @go_to_opened_schedule(before)
 }
 
 pub fn App.toggle_careless(edit self) {
@@ -244,12 +245,12 @@ pub fn App.read_statement(edit self) {
   @mode = :reading_statement(Page("Statement", @statement_text()))
 }
 
-pub fn App.mark_saved(edit self, file_name: Str) {
+pub fn App.record_save(edit self, file_name: Str) {
   @saved = Frozen.of(@amendment)
   @notice = "Saved as {file_name}"
 }
 
-pub fn App.mark_not_saved(edit self, reason: Str) {
+pub fn App.report_failed_save(edit self, reason: Str) {
   @notice = "Not saved: {reason}"
   @is_notice_a_failure = true
 }
@@ -259,8 +260,8 @@ pub fn App.clear_notice(edit self) {
   @is_notice_a_failure = false
 }
 
-// Names the schedules that have just opened, and moves to this year's first entry in them.
-fn App.lead_to_new_schedules(edit self, before: Amendment) {
+// Names the schedules that have just opened, in any year.
+fn App.announce_opened_schedules(edit self, before: Amendment) {
   var opened = List<Text>()
   for schedule in Schedule.all {
     var numbers = List<Int>()
@@ -274,16 +275,7 @@ fn App.lead_to_new_schedules(edit self, before: Amendment) {
     opened.push("{schedule.title} {years_text(numbers)}")
   }
 
-  if opened.is_empty() { return }
-  @notice = "Opened: {opened.join("; ")}"
-
-  // If she has just typed in the schedule that opened, she's already there.
-  if @amendment.has_opened(@year, @line.schedule, before) { return }
-  entry = Line.all.first_where(line => {
-    line.is_entry() and @amendment.has_opened(@year, line.schedule, before)
-  })
-
-  if entry is some(line) { @line = line }
+  if not opened.is_empty() { @notice = "Opened: {opened.join("; ")}" }
 }
 
 fn years_text(numbers: [Int]) -> Text {
@@ -292,4 +284,15 @@ fn years_text(numbers: [Int]) -> Text {
   }
 
   numbers.map(number => "{number}").join(", ")
+}
+
+// Moves to this year's first entry in a schedule that has just opened.
+fn App.go_to_opened_schedule(edit self, before: Amendment) {
+  // If she has just typed in the schedule that opened, she's already there.
+  if @amendment.has_opened(@year, @line.schedule, before) { return }
+  entry = Line.all.first_where(line => {
+    line.is_entry() and @amendment.has_opened(@year, line.schedule, before)
+  })
+
+  if entry is some(line) { @line = line }
 }

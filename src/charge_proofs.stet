@@ -11,7 +11,7 @@ spec fn is_careful_working(careful: Returns, amended: Amendment) -> Bool {
 }
 
 // The charge follows the rules for this year, given its careful balance.
-spec fn Charge.is_due_for(self, amended: Amendment, year: Int) -> Bool {
+spec fn Charge.follows_rules_for(self, amended: Amendment, year: Int) -> Bool {
   if not 0 <= year < amended.year_count() { return false }
   filed = balance_of(amended.filed, year)
   revised = balance_of(amended.revised, year)

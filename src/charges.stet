@@ -74,7 +74,7 @@ pub fn totals(amended: Amendment) -> Totals {
 
 pub fn by_year(amended: Amendment) -> List<Charge> {
   claim result.size == amended.year_count()
-  claim every year in 0..result.size { result[year].is_due_for(amended, year) }
+  claim every year in 0..result.size { result[year].follows_rules_for(amended, year) }
   claim every year in 0..result.size { result[year].is_fair(balance_of(amended.revised, year)) }
   claim every careful: Returns {
     if is_careful_working(careful, amended) {
@@ -131,7 +131,7 @@ fn careful_balances(amended: Amendment) -> List<Money> {
 
 fn charge_for(amended: Amendment, year: Size, careful_balance: Money) -> Charge {
   require year < amended.year_count()
-  claim result.is_due_for(amended, year) and result.careful_balance == careful_balance
+  claim result.follows_rules_for(amended, year) and result.careful_balance == careful_balance
   claim result.is_fair(balance_of(amended.revised, year))
   claim if result.change == 0 { result.interest == 0 }
 

@@ -46,8 +46,8 @@ pub fn year_strip(app: App) {
   })
 }
 
-// A year's tab has the change in its balance, or a star if only other lines have changed. It's
-// marked as a careless entry is if it has one, since her view has only one year's entries.
+// A year's tab has the change in its balance, or a star if only other lines have changed. It has
+// the careless mark if one of its entries does, since her view has only one year's entries.
 fn year_tab(amended: Amendment, year: Size) -> Text {
   has_careless = Line.all.any(line => amended.careless.has(Place { year, line }))
   number = "{if has_careless { careless_mark } else { "" }}{amended.year_number(year)}"
@@ -113,13 +113,13 @@ fn heading(app: App, schedule: Schedule) {
 
 fn line_row(amended: Amendment, place: Place, is_selected: Bool, width: Size) {
   is_changed = amended.has_changed(place)
-  mark = if place.line.is_entry() { "▸" } else { " " }
+  bullet = if place.line.is_entry() { "▸" } else { " " }
 
   // Wide figures can crowd out the word, but never the mark in the margin.
   title = if amended.careless.has(place) {
-    "{careless_mark}{mark} {place.line.title} (careless)"
+    "{careless_mark}{bullet} {place.line.title} (careless)"
   } else {
-    " {mark} {place.line.title}"
+    " {bullet} {place.line.title}"
   }
 
   ui.row(style: Style { color: change_color(is_changed), reverse: is_selected }, () => {

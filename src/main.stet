@@ -44,13 +44,13 @@ const time_to_stop = 5s
 
 fn save(edit app: App, folder: Path) {
   // Corrections only count as saved once their statement's file has been written.
-  claim before App.mark_saved(_, _) { io.save_new_private returned _ }
+  claim before App.record_save(_, _) { io.save_new_private returned _ }
 
   file = archive.save_statement(folder, app.statement_text()) catch e {
-    return app.mark_not_saved("{e.unquoted()}")
+    return app.report_failed_save("{e.unquoted()}")
   }
 
-  app.mark_saved("{file.display()}")
+  app.record_save("{file.display()}")
 }
 
 // Draws the screen, and handles every key.

@@ -26,7 +26,8 @@ pub fn App.answer_restore(edit self, place: Place, is_yes: Bool) {
   before = @amendment
   @amendment.restore(place)
   @notice = as_filed_notice(place.line)
-  @lead_to_new_schedules(before)
+  @announce_opened_schedules(before)
+  @go_to_opened_schedule(before)
 }
 
 fn as_filed_notice(line: Line) -> Text { "{line.title} is as it was filed." }

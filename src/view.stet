@@ -14,7 +14,7 @@ pub const wide_screen = 130
 // Below the form, the reasons grow to fit, but leave it this many rows.
 const min_form_rows = 4
 
-// The form marks the selected line itself, since the list would mark its heading too.
+// The form highlights the selected line itself, since the list would highlight its heading too.
 pub const theme = ui.Theme { selection: Style {}, inactive_selection: Style {} }
 
 const help: Str = embed "help.txt"

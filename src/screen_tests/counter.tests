@@ -24,7 +24,7 @@ pub fn Counter.new(take amendment: Amendment = sample(), size: (Int, Int) = (80,
 pub fn Counter.press(edit self, keys: Str) -> Text {
   @session.send_keys(keys)
   frame = @session.render((edit provider) => with ui.View = edit provider {
-    view.show(edit @app, (edit current) => current.mark_saved("a file"))
+    view.show(edit @app, (edit current) => current.record_save("a file"))
   })
 
   frame.text().lines().map(line => squeeze(line)).join("\n")

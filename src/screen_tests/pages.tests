@@ -40,7 +40,12 @@ test "a save's notice is shown whole, however deep the folder" (depth: u8, is_sa
   var counter = Counter()
   _ = counter.press("s")
   file = "folder/".repeat(depth % 60) + "amendment-1.txt"
-  if is_saved { counter.app.mark_saved(file) } else { counter.app.mark_not_saved("{file}: why") }
+  if is_saved {
+    counter.app.record_save(file)
+  } else {
+    counter.app.report_failed_save("{file}: why")
+  }
+
   expect has_all_of(counter.press(""), counter.app.notice)
 }
 
