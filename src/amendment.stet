@@ -199,6 +199,9 @@ pub fn Amendment.needs(self, year: Size, schedule: Schedule) -> Bool {
   require year < @year_count()
   claim never panics
   claim result == @calls_for(year, schedule)
+
+  // No figure counts from a schedule that's left off. No other proof relies on this claim. It's a
+  // check on `calls_for`, whose list of lines could otherwise miss one.
   claim result or every line: Line {
     if line.schedule == schedule and not line.is_credit_working() {
       @filed.get(Place { year, line }) == 0 and @revised.get(Place { year, line }) == 0
