@@ -1,5 +1,6 @@
 // What a terminal sends for the keys that tests press. Enter is written "\r", and Tab "\t".
 
+pub const up = "\x1b[A"
 pub const down = "\x1b[B"
 pub const right = "\x1b[C"
 pub const left = "\x1b[D"

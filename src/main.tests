@@ -7,7 +7,8 @@ import unix { FakeTerminal }
 import extra/tui
 import ./fixtures { at, interest_sample_json, sample, sample_json, squeeze }
 import ./keyboard {
-  back, ctrl_c, down, left, no, quit, restore, restore_all, right, save_and_go_back, yes,
+  back, ctrl_c, down, escape, left, no, quit, restore, restore_all, right, save_and_go_back, up,
+  yes,
 }
 import ./statement
 
@@ -225,10 +226,12 @@ test "with a long folder, she's still told the statement's name, or why it wasn'
   expect main() == 0 and was_on_screen(if has_room { "amendment-1.txt" } else { "is full" })
 }
 
+const enter_rent = right + down.repeat(3) + "18000\r14000\r"
+
 test "the README's example saves the whole statement for what she typed" {
   run_as_written()
   Env.arguments = ["case.json", "--date", "2026-06-30"]
-  Stdin.after(1s, right + down.repeat(3) + "18000\r14000\r" + save_and_go_back + quit)
+  Stdin.after(1s, enter_rent + save_and_go_back + quit)
   expect main() == 0
 
   var amended = sample()
@@ -239,11 +242,24 @@ test "the README's example saves the whole statement for what she typed" {
   expect saved.contains("$700.00 more to pay")
 }
 
+test "the README's example with interest runs as it's shown" {
+  run_as_written()
+  Fs.files["case.json"] = copy interest_sample_json
+  Env.arguments = ["case.json", "--date", "2026-06-30"]
+  Stdin.after(1s, enter_rent)
+  Stdin.after(2s, up.repeat(10) + "p")
+  Stdin.after(3s, "s\r" + escape)
+  Stdin.after(4s, quit)
+  expect main() == 0 and was_on_screen("$874.67 more to pay")
+  expect last_screen().contains("$1,014.67 more to pay")
+  expect io.read_text("statements/amendment-1.txt").ends_with("→ 140.00\n")
+}
+
 test "with rates, the saved statement has the interest and the penalty as at --date" {
   run_as_written()
   Fs.files["case.json"] = copy interest_sample_json
   Env.arguments = ["case.json", "--date", "2026-06-30"]
-  Stdin.after(1s, right + down.repeat(3) + "18000\r14000\r" + left + "np" + save_and_go_back + quit)
+  Stdin.after(1s, enter_rent + left + "np" + save_and_go_back + quit)
   expect main() == 0
   saved = io.read_text("statements/amendment-1.txt")
   expect saved.contains("as at 2026-06-30") and saved.contains("$1,014.67 more to pay")
