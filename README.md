@@ -66,7 +66,7 @@ For interest and penalties, start from [cases/mere-with-interest.json](cases/mer
 
 ### The screen and the page
 - The screen is laid out for 80 by 24 or more. On a smaller one, some text is cut short.
-- A careless correction near $100 million can make its row of "What was corrected" 78 columns wide, which is one more than the statement's page. No figure is lost.
+- A careless correction near $100 million can make its row of "What was corrected" 78 columns wide, which is one more than the statement's page. A filed figure that's as large makes it wider still. No figure is lost.
 - With totals of about a hundred billion dollars, the table of interest and penalties is wider than the page, and the screen wraps it. The statement's tables never cut a figure short.
 
 ### Saving
